@@ -1,0 +1,23 @@
+# Notes
+
+## Open questions for the owner
+1. **Who pays when the other works can't fund all the guarantees?** SPEC.md doesn't say. A
+   guarantee is the publisher's promise, so the rest comes from the publisher's share, which can
+   go below zero. The statement shows that amount on its own line.
+2. **Does a guarantee belong to a work or to an author?** SPEC.md speaks of both. Here it belongs
+   to a work's contract: it's the least that the work's authors get together for the period. It
+   isn't an advance, so nothing is recouped later.
+3. **Which fallback rule is meant?** The terms choose: spread the fee evenly over the collection
+   (the default), or leave it with the publisher. Following what other firms read isn't offered,
+   since that would break rule 2 below.
+4. **What is a repeated view?** Here it's one by the same reader at the same firm, of the same
+   work, at most 30 minutes after their last. The terms can set another window.
+
+## Rules that must always hold
+1. Author payments and the publisher's share add up to the fees, to the cent.
+2. Before guarantees are applied, a firm's reading moves only that firm's money.
+3. Funding one guarantee never pushes another work below its own.
+4. A fee goes only to works that the firm read under that subscription, in proportion to its uses.
+   Only an unused subscription follows the fallback rule.
+5. No work gives up more than the guarantees need, and no author is ever asked to pay.
+6. Viewing a work again and again in one sitting counts as one use.
