@@ -1,0 +1,124 @@
+// Terms that have been checked against each other, and indexed.
+
+pub module
+
+import ./money { Money }
+import ./terms { Collection, Fallback, Period, Subscription, Terms, Work }
+
+// Everything is kept sorted by name, so that the order of the terms never decides who gets an odd
+// cent.
+pub type Catalog {
+  pub readonly period: Period,
+  pub readonly repeat_window: Duration,
+  pub readonly fallback: Fallback,
+  pub readonly works: List<Work>,
+  pub readonly subscriptions: List<Subscription>,
+  collections: Map<Text, Set<Text>>,
+}
+  claim @works.all_distinct(work => work.id)
+
+pub type InvalidTerms =
+  | repeated_work(work: Text)
+  | repeated_author(work: Text, author: Text)
+  | repeated_collection(collection: Text)
+  | repeated_subscription(firm: Text, collection: Text)
+  | unknown_work(collection: Text, work: Text)
+  | unknown_collection(firm: Text, collection: Text)
+  | too_much_money
+
+pub InvalidTerms is Shown {
+  fn text(self) -> Text {
+    match self {
+      :repeated_work(work) => "work \"{work}\" is listed twice"
+      :repeated_author(work, author) => "work \"{work}\" lists author \"{author}\" twice"
+      :repeated_collection(collection) => "collection \"{collection}\" is listed twice"
+      :repeated_subscription(firm, collection) => "\"{firm}\" subscribes to \"{collection}\" twice"
+      :unknown_work(collection, work) => "collection \"{collection}\" has unknown work \"{work}\""
+      :unknown_collection(firm, collection) =>
+        "\"{firm}\" subscribes to unknown collection \"{collection}\""
+      :too_much_money => "the fees and minimums add up to more than {Money.units(Int.max_value())}"
+    }
+  }
+}
+
+pub fn Catalog.new(terms: Terms) -> Catalog fails InvalidTerms {
+  // No fee or contract is lost or changed.
+  claim if succeeds { is_permutation(result.subscriptions, terms.subscriptions) }
+  claim if succeeds { is_permutation(result.works, terms.works) }
+
+  work_ids = check_works(terms.works)
+  collections = index_collections(terms.collections, work_ids)
+  check_subscriptions(terms.subscriptions, collections)
+  check_total(terms)
+
+  Catalog {
+    period: terms.period,
+    repeat_window: 1m * terms.repeat_window_minutes,
+    fallback: terms.fallback,
+    works: terms.works.sorted_by(work => work.id[..]),
+    subscriptions: terms.subscriptions.sorted_by(each => (each.firm[..], each.collection[..])),
+    collections,
+  }
+}
+
+// The ids of the works in one of the catalog's collections.
+pub fn Catalog.contents(self, collection: Str) -> read Set<Text> {
+  @collections.get(collection) else panic("the collection is in the catalog")
+}
+
+// Returns the works' ids.
+fn check_works(works: [Work]) -> Set<Text> {
+  claim if succeeds { works.all_distinct(work => work.id) }
+
+  var ids = Set<Text>()
+  for work in works {
+    if ids.has(work.id) { fail InvalidTerms.repeated_work(work.id) }
+    ids.add(work.id)
+    check_authors(work)
+  }
+
+  ids
+}
+
+fn check_authors(work: Work) {
+  var names = Set<Text>()
+  for author in work.authors {
+    if names.has(author.name) { fail InvalidTerms.repeated_author(work.id, author.name) }
+    names.add(author.name)
+  }
+}
+
+fn index_collections(collections: [Collection], work_ids: Set<Text>) -> Map<Text, Set<Text>> {
+  var index = Map<Text, Set<Text>>()
+  for collection in collections {
+    if index.has(collection.id) { fail InvalidTerms.repeated_collection(collection.id) }
+
+    var contents = Set<Text>()
+    for work in collection.works.sorted() {
+      if not work_ids.has(work) { fail InvalidTerms.unknown_work(collection.id, work) }
+      contents.add(work)
+    }
+
+    index[collection.id] = contents
+  }
+
+  index
+}
+
+fn check_subscriptions(subscriptions: [Subscription], collections: Map<Text, Set<Text>>) {
+  var seen = Set<(Text, Text)>()
+  for Subscription { firm, collection, .. } in subscriptions {
+    if not collections.has(collection) { fail InvalidTerms.unknown_collection(firm, collection) }
+
+    // A row that was pasted twice would pay out money that never came in.
+    if seen.has((firm, collection)) { fail InvalidTerms.repeated_subscription(firm, collection) }
+    seen.add((firm, collection))
+  }
+}
+
+// No amount in a settlement exceeds the fees plus the minimums, so if that fits, they all do.
+fn check_total(terms: Terms) {
+  fees = terms.subscriptions.sum(subscription => i128(subscription.fee.units))
+  minimums = terms.works.sum(work => i128(work.minimum.units))
+  if fees + minimums > Int.max_value() { fail InvalidTerms.too_much_money }
+}
