@@ -1,6 +1,7 @@
-// Terms that the other tests share.
+// Terms and views that the other tests share.
 import time
 import ./money { Amount }
+import ./reading { ReadingLog, View }
 import ./terms { Author, Collection, Name, Period, Subscription, Terms, Work }
 
 pub const first_quarter = Period {
@@ -31,4 +32,15 @@ pub fn small_terms() -> Terms {
     ],
     subscriptions: [subscription("Small", "estates", 100), subscription("Big", "all", 1000)],
   }
+}
+
+// A view that's some minutes after the start of the first quarter.
+pub fn view(firm: Name, work: Name, minute: Int = 0, reader: Name = "ann") -> View {
+  View { firm, reader, work, at: first_quarter.first_day.start_of_day() + 1m * minute }
+}
+
+pub fn log_of(views: [View]) -> ReadingLog {
+  var log = ReadingLog.new()
+  for each in views { log.record(each) }
+  log
 }

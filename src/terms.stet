@@ -46,3 +46,7 @@ pub data Collection { id: Name, works: Contents }
 pub type Contents = List<Name> where it.size > 0, "can't be empty"
 
 pub data Subscription { firm: Name, collection: Name, fee: Amount }
+
+pub fn Period.includes(self, moment: Moment) -> Bool {
+  @first_day.start_of_day() <= moment < @last_day.start_of_day() + 24h
+}

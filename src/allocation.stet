@@ -1,0 +1,130 @@
+// Divides one subscription's fee among works.
+
+pub module
+
+import ./catalog { Catalog }
+import ./money { Money, is_proportional, split }
+import ./reading { FirmReading, WorkReading }
+import ./terms { Fallback, Subscription }
+
+// Where a fee went.
+pub data Allocation {
+  subscription: Subscription,
+  fallback: Fallback?,  // The rule that was followed, if the subscription was unused.
+  shares: List<Share>,
+  unallocated: Money,  // What went to no work, and stays with the publisher.
+}
+
+pub data Share { work: Text, uses: Int, amount: Money }
+
+data Usage { work: Text, uses: Int } where uses > 0
+
+pub fn Allocation.allocated(self) -> Money { @shares.sum(share => share.amount) }
+
+// `reading` is that of the firm that paid, or none if it read nothing.
+pub fn allocate(
+  catalog: Catalog,
+  subscription: Subscription,
+  reading: read FirmReading?,
+) -> Allocation {
+  claim result.subscription == subscription
+  claim result.allocated() + result.unallocated == subscription.fee
+  claim result.unallocated >= 0 and every share in result.shares { share.amount >= 0 }
+
+  // Money never leaves the collection that it paid for.
+  claim every share in result.shares { catalog.contents(subscription.collection).has(share.work) }
+
+  // Unless it's by the fallback, no money goes to a work that the firm didn't use.
+  claim if result.fallback is none {
+    every share in result.shares {
+      reading is some(firm)
+        and firm.works.get(share.work) is some(views)
+        and share.uses == uses_in(views, catalog)
+        and share.uses > 0
+    }
+  }
+
+  // Any work in the collection that the firm used has a share, and rules out the fallback.
+  claim if reading is some(firm) {
+    every work, views in firm.works {
+      if catalog.contents(subscription.collection).has(work) and uses_in(views, catalog) > 0 {
+        result.fallback is none and result.shares.any(share => share.work == work)
+      }
+    }
+  }
+
+  contents = catalog.contents(subscription.collection)
+  firm = reading else return fall_back(subscription, contents, catalog.fallback)
+  usage = usage_within(contents, firm, catalog)
+  if usage.is_empty() { return fall_back(subscription, contents, catalog.fallback) }
+
+  divide_by_uses(subscription, usage)
+}
+
+// The works among `contents` that the firm used in the period, in order of their ids.
+fn usage_within(contents: Set<Text>, firm: FirmReading, catalog: Catalog) -> List<Usage> {
+  claim every used in result {
+    contents.has(used.work)
+      and firm.works.get(used.work) is some(views)
+      and used.uses == uses_in(views, catalog)
+  }
+
+  claim every work, views in firm.works {
+    if contents.has(work) and uses_in(views, catalog) > 0 { result.any(used => used.work == work) }
+  }
+
+  var usage = List<Usage>()
+  for work, views in firm.works {
+    if not contents.has(work) { continue }
+    count = uses_in(views, catalog)
+    if count > 0 { usage.push(Usage { work, uses: count }) }
+  }
+
+  usage.sorted_by(used => used.work[..])
+}
+
+fn uses_in(views: WorkReading, catalog: Catalog) -> Int {
+  views.count_uses(catalog.period, catalog.repeat_window)
+}
+
+fn divide_by_uses(subscription: Subscription, usage: [Usage]) -> Allocation {
+  claim result.allocated() == subscription.fee
+
+  // Each work that was used gets its part of the fee, to within a cent.
+  claim result.shares.size == usage.size
+  claim every i, share in result.shares {
+    share.work == usage[i].work
+      and share.uses == usage[i].uses
+      and is_proportional(share.amount, subscription.fee, share.uses, usage.sum(used => used.uses))
+  }
+
+  amounts = split(subscription.fee, usage.map(used => used.uses))
+  shares = List.filled_by(usage.size, i => Share {
+    work: usage[i].work,
+    uses: usage[i].uses,
+    amount: amounts[i],
+  })
+
+  Allocation { subscription, fallback: none, shares, unallocated: 0 }
+}
+
+// No rule here may follow what's popular, or other firms' reading would move this firm's money.
+fn fall_back(subscription: Subscription, contents: Set<Text>, fallback: Fallback) -> Allocation {
+  claim result.allocated() + result.unallocated == subscription.fee
+
+  match fallback {
+    :publisher_keeps => Allocation {
+      subscription,
+      fallback,
+      shares: [],
+      unallocated: subscription.fee,
+    }
+    :spread_evenly => {
+      works = contents.keys()
+      amounts = split(subscription.fee, List.filled(works.size, 1))
+      shares =
+        List.filled_by(works.size, i => Share { work: works[i], uses: 0, amount: amounts[i] })
+      Allocation { subscription, fallback, shares, unallocated: 0 }
+    }
+  }
+}

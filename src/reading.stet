@@ -1,0 +1,69 @@
+// The record of what was read, and the rule that collapses repeated views into uses.
+
+pub module
+
+import csv
+import ./terms { Name, Period }
+
+// One reader opening a work once. A reader's name only has to be unique within their firm.
+pub data View { firm: Name, reader: Name, work: Name, at: Moment }
+
+pub View is csv.Csv
+
+// Each firm's views are kept apart, so that the code that divides a fee can be given only those of
+// the firm that paid it.
+pub type ReadingLog { pub readonly firms: Map<Text, FirmReading> }
+pub type FirmReading { pub readonly works: Map<Text, WorkReading> }
+pub type WorkReading { times_by_reader: Map<Text, List<Moment>> }
+
+pub fn ReadingLog.new() -> ReadingLog { ReadingLog { firms: Map() } }
+
+// Views may be recorded in any order.
+pub fn ReadingLog.record(edit self, view: View) {
+  claim every other: Text {
+    other == view.firm or identical(@firms.get(other), (old @firms).get(other))
+  }
+
+  edit firm = @firms.get_or_insert(view.firm, FirmReading { works: Map() })
+  edit work = firm.works.get_or_insert(view.work, WorkReading { times_by_reader: Map() })
+  work.times_by_reader.get_or_insert(view.reader, []).push(view.at)
+}
+
+pub fn ReadingLog.count_views(self, is_wanted: fn(Moment) -> Bool) -> Int {
+  var views = 0
+  for _, firm in @firms {
+    for _, work in firm.works {
+      for _, times in work.times_by_reader { views += times.count(is_wanted) }
+    }
+  }
+
+  views
+}
+
+pub fn WorkReading.count_uses(self, period: Period, window: Duration) -> Int {
+  var total = 0
+  for _, times in @times_by_reader { total += count_sittings(times.sorted(), period, window) }
+  total
+}
+
+// Counts one reader's sittings with one work. A sitting lasts until a gap that's longer than the
+// window. It belongs to the period in which it began, so that two periods never both pay for it.
+fn count_sittings(sorted_times: [Moment], period: Period, window: Duration) -> Int {
+  // There are never more uses than views in the period.
+  claim 0 <= result <= sorted_times.count(time => period.includes(time))
+
+  // However many views there are, they're one use at most unless the reader paused.
+  claim if every i in 1..sorted_times.size { sorted_times[i] - sorted_times[i - 1] <= window } {
+    result <= 1
+  }
+
+  claim if sorted_times.first() is some(first) and period.includes(first) { result >= 1 }
+
+  var sittings = 0
+  for i, time in sorted_times {
+    is_repeat = i > 0 and time - sorted_times[i - 1] <= window
+    if not is_repeat and period.includes(time) { sittings += 1 }
+  }
+
+  sittings
+}
