@@ -1,0 +1,123 @@
+// Applies the contracts to what the works brought in, and says what each party gets.
+
+pub module
+
+import ./guarantees { Royalty }
+import ./money { Money, is_proportional, split }
+import ./terms { Author, Percent, Work }
+
+pub data Payout {
+  works: List<WorkPayout>,
+  authors: Map<Text, Money>,
+  publisher: Money,         // This is negative if the guarantees cost more than the fees.
+  publisher_top_up: Money,  // What the publisher put toward guarantees. It's already deducted.
+}
+
+pub data WorkPayout {
+  work: Text,
+  revenue: Money,  // The work's part of the fees.
+  earned: Money,   // The royalty on that, before guarantees.
+  minimum: Money,
+  top_up: Money,        // What it received, to reach its minimum.
+  contribution: Money,  // What it gave toward other works' minimums.
+  paid: Money,
+  payments: List<Payment>,
+}
+
+pub data Payment { author: Text, amount: Money }
+
+// `revenue` has an amount for each work, and `unallocated` is the fees that went to none.
+pub fn pay(works: [Work], revenue: [Money], unallocated: Money) -> Payout {
+  require revenue.size == works.size
+
+  // The publisher's share is worked out by itself, and isn't just whatever makes this balance.
+  claim result.authors.values().sum() + result.publisher == revenue.sum() + unallocated
+
+  claim result.works.size == works.size
+  claim every i, line in result.works { line.revenue == revenue[i] and honors(line, works[i]) }
+
+  // No more is taken for guarantees than they need.
+  claim result.works.sum(line => line.contribution) + result.publisher_top_up
+    == result.works.sum(line => line.top_up)
+  claim result.publisher_top_up >= 0
+
+  royalties = List.filled_by(works.size, i => Royalty {
+    earned: royalty_on(revenue[i], works[i].royalty_percent),
+    minimum: works[i].minimum,
+  })
+
+  funding = guarantees.fund(royalties)
+  lines = List.filled_by(
+    works.size,
+    i => pay_work(works[i], revenue[i], royalties[i], funding.contributions[i]),
+  )
+  retained = revenue.sum() - royalties.sum(royalty => royalty.earned)
+
+  Payout {
+    authors: total_by_author(lines),
+    works: lines,
+    publisher: retained + unallocated - funding.from_publisher,
+    publisher_top_up: funding.from_publisher,
+  }
+}
+
+// Whether a work gets its minimum, is topped up no further than that, and passes it all on to its
+// authors.
+pub spec fn honors(line: WorkPayout, work: Work) -> Bool {
+  line.work == work.id
+    and line.paid == line.earned + line.top_up - line.contribution
+    and line.paid >= work.minimum
+    and line.top_up == max(work.minimum - line.earned, 0)
+    and line.contribution >= 0
+    and line.payments.sum(payment => payment.amount) == line.paid
+    and line.payments.all(payment => payment.amount >= 0)
+}
+
+// A Percent counts in ten-thousandths.
+const units_in_100_percent = 1_000_000
+
+// Half a cent goes to the authors.
+fn royalty_on(revenue: Money, percent: Percent) -> Money {
+  require revenue >= 0
+  claim 0 <= result <= revenue
+
+  revenue.mul_div(percent.units, units_in_100_percent, :half_up)
+    else panic("a royalty is no more than the revenue")
+}
+
+fn pay_work(work: Work, revenue: Money, royalty: Royalty, contribution: Money) -> WorkPayout {
+  paid = royalty.earned + royalty.shortfall() - contribution
+  WorkPayout {
+    work: work.id,
+    revenue,
+    earned: royalty.earned,
+    minimum: royalty.minimum,
+    top_up: royalty.shortfall(),
+    contribution,
+    paid,
+    payments: divide_among(work.authors, paid),
+  }
+}
+
+fn divide_among(authors: [Author], paid: Money) -> List<Payment> {
+  claim result.size == authors.size and result.sum(payment => payment.amount) == paid
+  claim every i, payment in result {
+    payment.author == authors[i].name
+      and payment.amount >= 0
+      and is_proportional(payment.amount, paid, authors[i].parts, authors.sum(each => each.parts))
+  }
+
+  amounts = split(paid, authors.map(author => Int(author.parts)))
+  List.filled_by(authors.size, i => Payment { author: authors[i].name, amount: amounts[i] })
+}
+
+fn total_by_author(lines: [WorkPayout]) -> Map<Text, Money> {
+  claim result.values().sum() == lines.sum(line => line.payments.sum(payment => payment.amount))
+
+  var totals = Map<Text, Money>()
+  for line in lines {
+    for payment in line.payments { totals.get_or_insert(payment.author, 0) += payment.amount }
+  }
+
+  totals
+}
