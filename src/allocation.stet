@@ -19,7 +19,7 @@ pub data Share { work: Text, uses: Int, amount: Money }
 
 data Usage { work: Text, uses: Int } where uses > 0
 
-pub fn Allocation.allocated(self) -> Money { @shares.sum(share => share.amount) }
+pub spec fn Allocation.allocated(self) -> Money { @shares.sum(share => share.amount) }
 
 // `reading` is that of the firm that paid, or none if it read nothing.
 pub fn allocate(

@@ -1,0 +1,40 @@
+import ./reading { View }
+import ./samples { first_quarter, log_of, small_terms, subscription, view }
+import ./terms { Terms }
+
+fn settled(terms: Terms, views: [View]) -> Settlement { settle(Catalog.new(terms), log_of(views)) }
+
+// For `small_terms`, the order is tax, torts and wills.
+fn revenues(payout: Payout) -> List<Money> { payout.works.map(line => line.revenue) }
+
+// Big uses torts 999 times, and Small uses wills once.
+fn lopsided_views() -> List<View> {
+  List.filled_by(999, hour => view("Big", "torts", hour * 60)) + [view("Small", "wills")]
+}
+
+test "a heavy user steers only its own fee" {
+  settlement = settled(small_terms(), lopsided_views())
+  expect settlement.fees == 1100
+  expect revenues(settlement.payout) == [0, 1000, 100]
+  expect settlement.payout.authors["Ada"] == 210 and settlement.payout.publisher == 870
+}
+
+test "a use counts under each of the firm's subscriptions that has the work" {
+  var terms = small_terms()
+  terms.subscriptions = [subscription("Big", "all", 900), subscription("Big", "estates", 100)]
+  expect revenues(settled(terms, [view("Big", "tax")]).payout) == [1000, 0, 0]
+  expect revenues(settled(terms, [view("Big", "torts")]).payout) == [50, 900, 50]
+}
+
+test "the publisher can keep an unused fee" {
+  payout =
+    settled(Terms { ..small_terms(), fallback: :publisher_keeps }, [view("Big", "tax")]).payout
+  expect revenues(payout) == [1000, 0, 0]
+  expect payout.publisher == 1000
+}
+
+test "empty terms settle to nothing" {
+  terms = Terms { period: first_quarter, works: [], collections: [], subscriptions: [] }
+  settlement = settled(terms, [view("Big", "tax")])
+  expect settlement.fees == 0 and settlement.payout.publisher == 0
+}
