@@ -21,6 +21,10 @@ data Usage { work: Text, uses: Int } where uses > 0
 
 pub spec fn Allocation.allocated(self) -> Money { @shares.sum(share => share.amount) }
 
+pub spec fn Allocation.amount_for(self, work: Text) -> Money {
+  @shares.sum(share => if share.work == work { share.amount } else { 0 })
+}
+
 // `reading` is that of the firm that paid, or none if it read nothing.
 pub fn allocate(
   catalog: Catalog,

@@ -36,6 +36,10 @@ pub fn pay(works: [Work], revenue: [Money], unallocated: Money) -> Payout {
   claim result.works.size == works.size
   claim every i, line in result.works { line.revenue == revenue[i] and honors(line, works[i]) }
 
+  claim every author: Text {
+    (result.authors.get(author) else 0) == result.works.sum(line => line.paid_to(author))
+  }
+
   // No more is taken for guarantees than they need.
   claim result.works.sum(line => line.contribution) + result.publisher_top_up
     == result.works.sum(line => line.top_up)
@@ -71,6 +75,10 @@ pub spec fn honors(line: WorkPayout, work: Work) -> Bool {
     and line.contribution >= 0
     and line.payments.sum(payment => payment.amount) == line.paid
     and line.payments.all(payment => payment.amount >= 0)
+}
+
+pub spec fn WorkPayout.paid_to(self, author: Text) -> Money {
+  @payments.sum(payment => if payment.author == author { payment.amount } else { 0 })
 }
 
 // A Percent counts in ten-thousandths.
@@ -113,6 +121,9 @@ fn divide_among(authors: [Author], paid: Money) -> List<Payment> {
 
 fn total_by_author(lines: [WorkPayout]) -> Map<Text, Money> {
   claim result.values().sum() == lines.sum(line => line.payments.sum(payment => payment.amount))
+  claim every author: Text {
+    (result.get(author) else 0) == lines.sum(line => line.paid_to(author))
+  }
 
   var totals = Map<Text, Money>()
   for line in lines {

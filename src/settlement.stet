@@ -25,6 +25,17 @@ pub fn settle(catalog: Catalog, log: ReadingLog) -> Settlement {
   claim result.payout.works.size == catalog.works.size
   claim every i, line in result.payout.works { honors(line, catalog.works[i]) }
 
+  // Each fee is divided by the reading of the firm that paid it, and by nobody else's.
+  claim result.allocations.size == catalog.subscriptions.size
+  claim every i, each in catalog.subscriptions {
+    result.allocations[i] == allocate(catalog, each, log.firms.get(each.firm))
+  }
+
+  // A work's revenue is just its shares of those fees.
+  claim every line in result.payout.works {
+    line.revenue == result.allocations.sum(allocation => allocation.amount_for(line.work))
+  }
+
   allocations = allocate_all(catalog, log)
   revenue = revenue_by_work(catalog.works, allocations)
   unallocated = allocations.sum(allocation => allocation.unallocated)
@@ -37,6 +48,25 @@ pub fn settle(catalog: Catalog, log: ReadingLog) -> Settlement {
   }
 }
 
+// Before guarantees, a firm's reading moves only that firm's money: however two logs differ, a firm
+// that read the same in both has its fees divided the same way.
+pub proof fn reading_moves_only_own_money(
+  catalog: Catalog,
+  a: ReadingLog,
+  b: ReadingLog,
+  at: Size,
+) {
+  require at < catalog.subscriptions.size
+
+  spec firm = catalog.subscriptions[at].firm
+
+  require identical(a.firms.get(firm), b.firms.get(firm))
+
+  claim if settle(catalog, a) returns first {
+    if settle(catalog, b) returns second { first.allocations[at] == second.allocations[at] }
+  }
+}
+
 fn allocate_all(catalog: Catalog, log: ReadingLog) -> List<Allocation> {
   claim result.sum(each => each.allocated()) + result.sum(each => each.unallocated)
     == catalog.subscriptions.sum(subscription => subscription.fee)
@@ -45,16 +75,49 @@ fn allocate_all(catalog: Catalog, log: ReadingLog) -> List<Allocation> {
 }
 
 fn revenue_by_work(works: [Work], allocations: [Allocation]) -> List<Money> {
+  proved require works.all_distinct(work => work.id)
+
   claim result.size == works.size
+  claim every i, work in works {
+    result[i] == allocations.sum(each => each.amount_for(work.id))
+  }
+
   claim result.sum() == allocations.sum(each => each.allocated())
 
-  var positions = Map<Text, Size>()
-  for position, work in works { positions[work.id] = position }
-
+  positions = positions_by_id(works)
   var revenue = List.filled(works.size, Money(0))
-  for allocation in allocations {
-    for share in allocation.shares { revenue[positions[share.work]] += share.amount }
+  for done, allocation in allocations {
+    invariant every i, work in works {
+      revenue[i] == allocations[..done].sum(each => each.amount_for(work.id))
+    }
+
+    credit(edit revenue, positions, allocation)
   }
 
   revenue
+}
+
+fn positions_by_id(works: [Work]) -> Map<Text, Size> {
+  proved require works.all_distinct(work => work.id)
+
+  claim every position, work in works { result.get(work.id) == position }
+  claim every id, position in result { position < works.size and works[position].id == id }
+
+  var positions = Map<Text, Size>()
+  for position, work in works { positions[work.id] = position }
+  positions
+}
+
+fn credit(edit revenue: List<Money>, positions: Map<Text, Size>, allocation: Allocation) {
+  proved require every a, i in positions {
+    every b, j in positions { a == b or i != j }
+  }
+
+  claim revenue.size == old revenue.size
+  claim revenue.sum() == (old revenue).sum() + allocation.allocated()
+  claim every id, i in positions {
+    if i < revenue.size { revenue[i] == (old revenue)[i] + allocation.amount_for(id) }
+  }
+
+  for share in allocation.shares { revenue[positions[share.work]] += share.amount }
 }
