@@ -2,24 +2,28 @@
 
 pub module
 
-import ./allocation { Allocation, Share, allocate }
+import ./allocation { Allocation, allocate }
 import ./catalog { Catalog }
-import ./money { Money }
+import ./money { Money, split }
 import ./payout { Payout, honors, pay }
 import ./reading { ReadingLog }
+import ./tally { Tally }
 import ./terms { Period, Work }
 
 pub data Settlement {
   period: Period,
   fees: Money,
   allocations: List<Allocation>,  // One for each subscription.
-  payout: Payout,
+  tally: Tally,
+  payout: Payout,  // What's owed.
+  pooled: Payout,  // What would be owed if all readers were pooled. It's only for comparison.
 }
 
 pub fn settle(catalog: Catalog, log: ReadingLog) -> Settlement {
   // Author payments and the publisher's share add up to the fees, to the cent.
   claim result.fees == catalog.subscriptions.sum(subscription => subscription.fee)
   claim result.payout.authors.values().sum() + result.payout.publisher == result.fees
+  claim result.pooled.authors.values().sum() + result.pooled.publisher == result.fees
 
   // Every work's authors get at least its minimum.
   claim result.payout.works.size == catalog.works.size
@@ -39,12 +43,16 @@ pub fn settle(catalog: Catalog, log: ReadingLog) -> Settlement {
   allocations = allocate_all(catalog, log)
   revenue = revenue_by_work(catalog.works, allocations)
   unallocated = allocations.sum(allocation => allocation.unallocated)
+  tally = Tally.of(catalog, log)
+  pooled_revenue = pool(revenue, catalog.works.map(work => tally.uses_by_work[work.id]))
 
   Settlement {
     period: catalog.period,
     fees: catalog.subscriptions.sum(subscription => subscription.fee),
     allocations,
+    tally,
     payout: pay(catalog.works, revenue, unallocated),
+    pooled: pay(catalog.works, pooled_revenue, unallocated),
   }
 }
 
@@ -65,6 +73,15 @@ pub proof fn reading_moves_only_own_money(
   claim if settle(catalog, a) returns first {
     if settle(catalog, b) returns second { first.allocations[at] == second.allocations[at] }
   }
+}
+
+// Puts the money that reached works in one pot, and divides it by everyone's uses. With no uses at
+// all, there's nothing to go by but the fallback, so it stays where it is.
+fn pool(revenue: [Money], use_counts: [Int]) -> List<Money> {
+  claim result.sum() == revenue.sum()
+
+  if use_counts.all(count => count == 0) { return copy revenue }
+  split(revenue.sum(), use_counts)
 }
 
 fn allocate_all(catalog: Catalog, log: ReadingLog) -> List<Allocation> {

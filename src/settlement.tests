@@ -38,3 +38,30 @@ test "empty terms settle to nothing" {
   settlement = settled(terms, [view("Big", "tax")])
   expect settlement.fees == 0 and settlement.payout.publisher == 0
 }
+
+test "in the pool, a heavy user steers everyone's fees" {
+  pooled = settled(small_terms(), lopsided_views()).pooled
+  expect revenues(pooled) == [0, 1098.90, 1.10]
+  expect pooled.authors["Cy"] == 0.22
+}
+
+test "the pool honors the same guarantees" {
+  var terms = small_terms()
+  terms.works[2].minimum = 15
+  settlement = settled(terms, lopsided_views())
+  expect settlement.payout.works.map(line => line.paid) == [0, 200, 30]
+  expect settlement.pooled.works.map(line => line.paid) == [0, 205.11, 15]
+}
+
+test "an unused fee joins the pool, unless the publisher keeps it" {
+  views = [view("Big", "torts")]
+  expect revenues(settled(small_terms(), views).pooled) == [0, 1100, 0]
+
+  kept = Terms { ..small_terms(), fallback: :publisher_keeps }
+  expect revenues(settled(kept, views).pooled) == [0, 1000, 0]
+}
+
+test "if nobody read anything, pooling changes nothing" {
+  settlement = settled(small_terms(), [])
+  expect settlement.pooled == settlement.payout
+}
