@@ -6,18 +6,28 @@ import system
 import ./catalog { Catalog }
 import ./reading { ReadingLog }
 import ./sessions { InvalidSessions, SessionReader }
-import ./settlement { settle }
+import ./settlement { Settlement, settle }
 import ./statements
 import ./terms { Terms }
 
 // Divides each firm's subscription fees among the works that it read, and says what's owed to whom.
 data Options {
-  terms: cli.File,  // JSON with the period, works, contracts, collections and fees
-  // CSV with the columns firm, reader, work and at, or - for standard input
-  sessions: cli.FileOrDash,
+  terms: cli.File,           // JSON with the period, works, contracts, collections and fees
+  sessions: cli.FileOrDash,  // CSV with the columns firm, reader, work and at
+  author: Text?,             // print this author's statement
+  firm: Text?,               // print where this firm's fees went
+  as_json: Bool,             // print the whole settlement as JSON
 }
+  where [author is not none, firm is not none, as_json].count(is_given => is_given) <= 1,
+    "give only one of --author, --firm and --json"
 
-Options is cli.Cli { terms as "TERMS", sessions as "SESSIONS" }
+Options is cli.Cli {
+  terms as "TERMS",
+  sessions as "SESSIONS",
+  author as "--author NAME",
+  firm as "--firm NAME",
+  as_json as "--json"
+}
 
 // Input that could be read, but can't be used.
 data Refusal { message: Text }
@@ -39,9 +49,24 @@ fn read_sessions(file: cli.FileOrDash) -> ReadingLog {
   }
 }
 
+fn chosen_statement(settlement: Settlement, options: Options) -> Text {
+  if options.author is some(author) {
+    statements.for_author(settlement, author)
+      else fail Refusal { message: "no contract names \"{author}\"" }
+  } else if options.firm is some(firm) {
+    statements.for_firm(settlement, firm)
+      else fail Refusal { message: "\"{firm}\" has no subscription" }
+  } else if options.as_json {
+    json.encode(settlement) + "\n"
+  } else {
+    statements.summary(settlement)
+  }
+}
+
 fn run(options: Options) {
   settlement = settle(read_catalog(options.terms), read_sessions(options.sessions))
-  io.with_stdout(print => print(statements.summary(settlement)))
+  statement = chosen_statement(settlement, options)
+  io.with_stdout(print => print(statement))
 }
 
 fn main() -> u8 {

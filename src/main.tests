@@ -55,3 +55,66 @@ test "a missing file or argument exits with 2" with scenarios {
     expect run_command("terms").exit_code == 2
   })
 }
+
+test "an author's statement" with scenarios {
+  with_demo(() => {
+    expect run_command("terms sessions --author Okafor").stdout == """
+      Royalties for Okafor, 2026-01-01 to 2026-03-31
+
+      Work        Revenue  Earned  Minimum  Guarantees    Paid  If pooled  Difference
+      admiralty    750.00  112.50   400.00     +287.50  400.00     400.00        0.00
+      probate    4,750.00  950.00   900.00       -6.34  943.66     900.00      +43.66
+
+      Your part of    Paid  If pooled  Difference
+      admiralty     400.00     400.00        0.00
+      probate       314.55     300.00      +14.55
+      Total         714.55     700.00      +14.55
+
+      """
+    expect run_command("terms sessions --author Hart") == refused(`no contract names "Hart"`)
+  })
+}
+
+test "a firm's statement" with scenarios {
+  with_demo(() => {
+    expect run_command("terms sessions --firm Hart").stdout == """
+      Fees from Hart, 2026-01-01 to 2026-03-31
+
+      private-client: 6,000.00, divided by uses
+      Work     Uses    Amount
+      probate     2  4,000.00
+      tenancy     1  2,000.00
+
+      """
+    expect run_command("terms sessions --firm Chen") == refused(`"Chen" has no subscription`)
+  })
+}
+
+test "a firm's statement names the fallback" with scenarios {
+  with_demo(() => {
+    spread = run_command("terms sessions --firm Idle").stdout
+    expect spread.contains("complete: 3,000.00, unused, so spread evenly\n")
+
+    write_file("terms", demo_terms.replace("spread_evenly", "publisher_keeps"))
+    kept = run_command("terms sessions --firm Idle").stdout
+    expect kept.ends_with("complete: 3,000.00, unused, so kept by the publisher\n")
+  })
+}
+
+test "the summary shows what guarantees cost the publisher" with scenarios {
+  with_demo(() => {
+    write_file("terms", demo_terms.replace("400.00", "20000.00"))
+    lines = run_command("terms sessions").stdout.lines().map(line => line.words().list().join(" "))
+    expect lines.has("Publisher -2,900.00 -2,900.00 0.00")
+    expect lines.has("Guarantees met by the publisher 17,618.75 17,525.00 +93.75")
+  })
+}
+
+test "the JSON has exact amounts, which add up" with scenarios {
+  with_demo(() => {
+    settlement = json.decode_strict<Settlement>(run_command("terms sessions --json").stdout)
+    expect settlement.payout.authors["Okafor"] == 714.55
+    expect settlement.payout.authors.values().sum() + settlement.payout.publisher == 18_000
+    expect run_command("terms sessions --json --author Chen").exit_code == 2
+  })
+}

@@ -2,6 +2,7 @@
 
 pub module
 
+import json { Json }
 import ./allocation { Allocation, allocate }
 import ./catalog { Catalog }
 import ./money { Money, split }
@@ -18,6 +19,8 @@ pub data Settlement {
   payout: Payout,  // What's owed.
   pooled: Payout,  // What would be owed if all readers were pooled. It's only for comparison.
 }
+
+pub Settlement is Json
 
 pub fn settle(catalog: Catalog, log: ReadingLog) -> Settlement {
   // Author payments and the publisher's share add up to the fees, to the cent.

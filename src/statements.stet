@@ -2,17 +2,21 @@
 
 pub module
 
+import printf
 import unicode
+import ./allocation { Allocation }
 import ./money { Money }
+import ./payout { WorkPayout }
 import ./settlement { Settlement }
 import ./tally { Tally }
 
 // The publisher's statement, with the totals and a line for each work and each author.
 pub fn summary(settlement: Settlement) -> Text {
+  works = settlement.payout.works
   sections: List<Text> = [
     heading("Royalties", settlement),
     totals_table(settlement),
-    works_table(settlement),
+    works_table(List.filled_by(works.size, i => work_row(works[i], settlement.pooled.works[i]))),
     authors_table(settlement),
     reading_table(settlement.tally),
   ]
@@ -21,8 +25,58 @@ pub fn summary(settlement: Settlement) -> Text {
   (sections + [unsubscribed_table(settlement.tally)]).join("\n")
 }
 
+// An author's statement, which names no firm. It's none if they have no contract.
+pub fn for_author(settlement: Settlement, author: Str) -> Text? {
+  Settlement { payout, pooled, .. } = settlement
+  total = try payout.authors.get(author)
+
+  var work_rows = List<List<Text>>(), own_rows = List<List<Text>>()
+  for i, line in payout.works {
+    at = line.payments.find_where(payment => payment.author == author) else continue
+    if_pooled = pooled.works[i]
+    work_rows.push(work_row(line, if_pooled))
+    own_rows.push(compared(line.work, line.payments[at].amount, if_pooled.payments[at].amount))
+  }
+
+  own_rows.push(compared("Total", total, pooled.authors[author]))
+  [
+    heading("Royalties for {author}", settlement),
+    works_table(work_rows),
+    columns(["Your part of", "Paid", "If pooled", "Difference"], own_rows),
+  ].join("\n")
+}
+
+// Where each of a firm's fees went, before royalties and guarantees. It's none if the firm has no
+// subscription.
+pub fn for_firm(settlement: Settlement, firm: Str) -> Text? {
+  own = settlement.allocations.filter(allocation => allocation.subscription.firm == firm)
+  if own.is_empty() { return none }
+
+  heading("Fees from {firm}", settlement) + "\n" + own.map(allocation_section).join("\n")
+}
+
+fn allocation_section(allocation: Allocation) -> Text {
+  how = match allocation.fallback {
+    none => "divided by uses"
+    some(:spread_evenly) => "unused, so spread evenly"
+    some(:publisher_keeps) => "unused, so kept by the publisher"
+  }
+
+  collection = printf.replace_control_chars(allocation.subscription.collection)
+  title = "{collection}: {plain(allocation.subscription.fee)}, {how}\n"
+  if allocation.shares.is_empty() { return title }
+
+  var rows = List<List<Text>>()
+  for share in allocation.shares {
+    rows.push([share.work, share.uses.with_commas(), plain(share.amount)])
+  }
+
+  title + columns(["Work", "Uses", "Amount"], rows)
+}
+
 fn heading(title: Str, settlement: Settlement) -> Text {
-  "{title}, {settlement.period.first_day} to {settlement.period.last_day}\n"
+  period = settlement.period
+  "{printf.replace_control_chars(title)}, {period.first_day} to {period.last_day}\n"
 }
 
 fn totals_table(settlement: Settlement) -> Text {
@@ -38,25 +92,17 @@ fn totals_table(settlement: Settlement) -> Text {
   )
 }
 
-fn works_table(settlement: Settlement) -> Text {
-  var rows = List<List<Text>>()
-  for i, line in settlement.payout.works {
-    if_pooled = settlement.pooled.works[i].paid
-    rows.push(
-      [
-        line.work,
-        plain(line.revenue),
-        plain(line.earned),
-        plain(line.minimum),
-        signed(line.top_up - line.contribution),
-      ] + comparison(line.paid, if_pooled)
-    )
-  }
-
+fn works_table(take rows: List<List<Text>>) -> Text {
   columns(
     ["Work", "Revenue", "Earned", "Minimum", "Guarantees", "Paid", "If pooled", "Difference"],
     rows,
   )
+}
+
+fn work_row(line: WorkPayout, if_pooled: WorkPayout) -> List<Text> {
+  for_guarantees = signed(line.top_up - line.contribution)
+  [line.work, plain(line.revenue), plain(line.earned), plain(line.minimum), for_guarantees]
+    + comparison(line.paid, if_pooled.paid)
 }
 
 fn authors_table(settlement: Settlement) -> Text {
