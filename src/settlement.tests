@@ -1,5 +1,6 @@
 import ./reading { View }
 import ./samples { first_quarter, log_of, small_terms, subscription, view }
+import ./statements
 import ./terms { Terms }
 
 fn settled(terms: Terms, views: [View]) -> Settlement { settle(Catalog.new(terms), log_of(views)) }
@@ -64,4 +65,21 @@ test "an unused fee joins the pool, unless the publisher keeps it" {
 test "if nobody read anything, pooling changes nothing" {
   settlement = settled(small_terms(), [])
   expect settlement.pooled == settlement.payout
+}
+
+test "the largest values that the terms allow don't overflow" {
+  var terms = small_terms()
+  terms.period.last_day.year = 9999
+  terms.repeat_window_minutes = 1 << 56
+  terms.subscriptions = [subscription("Big", "all", 0)]
+  terms.works[2].royalty_percent = 100
+  for edit author in terms.works[2].authors { author.parts = Int.max_value() }
+
+  most = Money.units(Int.max_value())
+  if each(true, false) { terms.subscriptions[0].fee = most } else { terms.works[2].minimum = most }
+
+  settlement = settled(terms, [view("Big", "wills"), view("Big", "wills", 4_000_000_000)])
+  expect settlement.tally.uses_by_work["wills"] == 1
+  expect settlement.payout.authors.values().sum() == most
+  expect statements.summary(settlement).contains("92,233,720,368,547,758.07")
 }
