@@ -48,6 +48,13 @@ pub fn allocate(
     }
   }
 
+  // Those works get the whole fee, in proportion to their uses.
+  claim if result.fallback is none {
+    result.unallocated == 0 and every share in result.shares {
+      is_proportional(share.amount, subscription.fee, share.uses, result.shares.sum(s => s.uses))
+    }
+  }
+
   // Any work in the collection that the firm used has a share, and rules out the fallback.
   claim if reading is some(firm) {
     every work, views in firm.works {

@@ -40,10 +40,7 @@ pub fn pay(works: [Work], revenue: [Money], unallocated: Money) -> Payout {
     (result.authors.get(author) else 0) == result.works.sum(line => line.paid_to(author))
   }
 
-  // No more is taken for guarantees than they need.
-  claim result.works.sum(line => line.contribution) + result.publisher_top_up
-    == result.works.sum(line => line.top_up)
-  claim result.publisher_top_up >= 0
+  claim takes_only_what_is_needed(result)
 
   royalties = List.filled_by(works.size, i => Royalty {
     earned: royalty_on(revenue[i], works[i].royalty_percent),
@@ -55,6 +52,12 @@ pub fn pay(works: [Work], revenue: [Money], unallocated: Money) -> Payout {
     works.size,
     i => pay_work(works[i], revenue[i], royalties[i], funding.contributions[i]),
   )
+
+  // Money that moves between works cancels out, so authors gain only what the publisher adds.
+  proof paid_in_total(lines)
+  prove lines.sum(line => line.paid)
+    == royalties.sum(royalty => royalty.earned) + funding.from_publisher
+
   retained = revenue.sum() - royalties.sum(royalty => royalty.earned)
 
   Payout {
@@ -69,12 +72,21 @@ pub fn pay(works: [Work], revenue: [Money], unallocated: Money) -> Payout {
 // authors.
 pub spec fn honors(line: WorkPayout, work: Work) -> Bool {
   line.work == work.id
+    and line.minimum == work.minimum
     and line.paid == line.earned + line.top_up - line.contribution
     and line.paid >= work.minimum
     and line.top_up == max(work.minimum - line.earned, 0)
     and line.contribution >= 0
     and line.payments.sum(payment => payment.amount) == line.paid
     and line.payments.all(payment => payment.amount >= 0)
+}
+
+// Whether all that's taken goes to guarantees, and the publisher pays only as far as the minimums
+// exceed what the works earned.
+pub spec fn takes_only_what_is_needed(payout: Payout) -> Bool {
+  payout.works.sum(line => line.contribution) + payout.publisher_top_up
+      == payout.works.sum(line => line.top_up)
+    and payout.publisher_top_up == max(payout.works.sum(line => line.minimum - line.earned), 0)
 }
 
 pub spec fn WorkPayout.paid_to(self, author: Text) -> Money {
@@ -131,4 +143,13 @@ fn total_by_author(lines: [WorkPayout]) -> Map<Text, Money> {
   }
 
   totals
+}
+
+proof fn paid_in_total(lines: [WorkPayout]) {
+  require every line in lines { line.paid == line.earned + line.top_up - line.contribution }
+
+  claim lines.sum(line => line.paid)
+    == lines.sum(line => line.earned)
+      + lines.sum(line => line.top_up)
+      - lines.sum(line => line.contribution)
 }

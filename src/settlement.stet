@@ -6,7 +6,7 @@ import json { Json }
 import ./allocation { Allocation, allocate }
 import ./catalog { Catalog }
 import ./money { Money, split }
-import ./payout { Payout, honors, pay }
+import ./payout { Payout, honors, pay, takes_only_what_is_needed }
 import ./reading { ReadingLog }
 import ./tally { Tally }
 import ./terms { Period, Work }
@@ -31,6 +31,7 @@ pub fn settle(catalog: Catalog, log: ReadingLog) -> Settlement {
   // Every work's authors get at least its minimum.
   claim result.payout.works.size == catalog.works.size
   claim every i, line in result.payout.works { honors(line, catalog.works[i]) }
+  claim takes_only_what_is_needed(result.payout)
 
   // Each fee is divided by the reading of the firm that paid it, and by nobody else's.
   claim result.allocations.size == catalog.subscriptions.size
