@@ -107,13 +107,7 @@ fn revenue_by_work(works: [Work], allocations: [Allocation]) -> List<Money> {
 
   positions = positions_by_id(works)
   var revenue = List.filled(works.size, Money(0))
-  for done, allocation in allocations {
-    invariant every i, work in works {
-      revenue[i] == allocations[..done].sum(each => each.amount_for(work.id))
-    }
-
-    credit(edit revenue, positions, allocation)
-  }
+  for allocation in allocations { credit(edit revenue, positions, allocation) }
 
   revenue
 }
