@@ -21,3 +21,21 @@
    Only an unused subscription follows the fallback rule.
 5. No work gives up more than the guarantees need, and no author is ever asked to pay.
 6. Viewing a work again and again in one sitting counts as one use.
+
+## Other rules
+- A sitting belongs to the period in which it began. Include the views from just before the period,
+  or a sitting that spans two periods is counted in both.
+- A subscription covers the whole period. Each of a firm's subscriptions is divided by itself, and a
+  use counts under every one whose collection has the work.
+- Reading that no subscription covers, even by an unknown firm or of an unknown work, earns nothing.
+  The publisher's statement lists it. Names are compared exactly, with their case and spaces.
+- Odd cents go to the largest remainders. A tie goes to the work whose id sorts first, or to the
+  author who's named first. A work's royalty is rounded once, to the nearest cent, with halves up.
+- The pooled comparison divides all the money that reached works, by everyone's covered uses, and
+  applies the same contracts and guarantees. If there are no uses, it equals the real result.
+- Terms are refused if they have an unknown field, work or collection, or repeat a work, a
+  collection, a work's author or a firm's subscription. A work listed twice in a collection counts
+  once.
+- Amounts are in one currency, in whole cents, and can't be negative. The fees and minimums together
+  have to fit in a signed 64-bit count of cents.
+- One malformed session row, or a file with no header, stops the run with no statement.
