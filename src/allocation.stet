@@ -31,6 +31,8 @@ pub fn allocate(
   subscription: Subscription,
   reading: read FirmReading?,
 ) -> Allocation {
+  require catalog.collections.has(subscription.collection)
+
   claim result.subscription == subscription
   claim result.allocated() + result.unallocated == subscription.fee
   claim result.unallocated >= 0 and every share in result.shares { share.amount >= 0 }

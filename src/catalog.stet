@@ -13,7 +13,7 @@ pub type Catalog {
   pub readonly fallback: Fallback,
   pub readonly works: List<Work>,
   pub readonly subscriptions: List<Subscription>,
-  collections: Map<Text, Set<Text>>,
+  pub readonly collections: Map<Text, Set<Text>>,
 }
   claim @works.all_distinct(work => work.id)
 
@@ -63,7 +63,9 @@ pub fn Catalog.new(terms: Terms) -> Catalog fails InvalidTerms {
 
 // The ids of the works in one of the catalog's collections.
 pub fn Catalog.contents(self, collection: Str) -> read Set<Text> {
-  @collections.get(collection) else panic("the collection is in the catalog")
+  require @collections.has(collection)
+
+  @collections[collection]
 }
 
 // Returns the works' ids.
