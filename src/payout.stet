@@ -4,7 +4,7 @@ pub module
 
 import ./guarantees { Royalty }
 import ./money { Money, is_proportional, split }
-import ./terms { Author, Percent, Work }
+import ./terms { Author, Percent, Rate, Work }
 
 pub data Payout {
   works: List<WorkPayout>,
@@ -36,10 +36,7 @@ pub fn pay(works: [Work], revenue: [Money], unallocated: Money) -> Payout {
   claim result.works.size == works.size
   claim every i, line in result.works { line.revenue == revenue[i] and honors(line, works[i]) }
 
-  claim every author: Text {
-    (result.authors.get(author) else 0) == result.works.sum(line => line.paid_to(author))
-  }
-
+  claim totals_match_payments(result)
   claim takes_only_what_is_needed(result)
 
   royalties = List.filled_by(works.size, i => Royalty {
@@ -68,17 +65,42 @@ pub fn pay(works: [Work], revenue: [Money], unallocated: Money) -> Payout {
   }
 }
 
-// Whether a work gets its minimum, is topped up no further than that, and passes it all on to its
-// authors.
+// Whether a work earns its contract's percentage, gets its minimum, is topped up no further than
+// that, and passes it all on to its own authors.
 pub spec fn honors(line: WorkPayout, work: Work) -> Bool {
   line.work == work.id
+    and is_percent_of(line.earned, line.revenue, work.royalty_percent)
     and line.minimum == work.minimum
     and line.paid == line.earned + line.top_up - line.contribution
     and line.paid >= work.minimum
     and line.top_up == max(work.minimum - line.earned, 0)
     and line.contribution >= 0
-    and line.payments.sum(payment => payment.amount) == line.paid
-    and line.payments.all(payment => payment.amount >= 0)
+    and is_divided_among(line.payments, work.authors, line.paid)
+}
+
+// Whether `part` is that percentage of `whole`, to the nearest cent, with a half going up.
+pub spec fn is_percent_of(part: Money, whole: Money, percent: Percent) -> Bool {
+  all = Rate(100).units
+  (2 * part.units - 1) * all <= 2 * whole.units * percent.units < (2 * part.units + 1) * all
+}
+
+// Whether all of `paid` goes to these authors and nobody else, each within a cent of their parts.
+pub spec fn is_divided_among(payments: [Payment], authors: [Author], paid: Money) -> Bool {
+  payments.size == authors.size
+    and payments.sum(payment => payment.amount) == paid
+    and every i, payment in payments {
+      payment.author == authors[i].name
+        and payment.amount >= 0
+        and is_proportional(payment.amount, paid, authors[i].parts, authors.sum(each => each.parts))
+    }
+}
+
+// Whether the totals name just the authors who have a payment, each with the sum of their payments.
+pub spec fn totals_match_payments(payout: Payout) -> Bool {
+  every author: Text {
+    payout.authors.has(author) == payout.works.any(line => line.names(author))
+      and (payout.authors.get(author) else 0) == payout.works.sum(line => line.paid_to(author))
+  }
 }
 
 // Whether all that's taken goes to guarantees, and the publisher pays only as far as the minimums
@@ -87,6 +109,10 @@ pub spec fn takes_only_what_is_needed(payout: Payout) -> Bool {
   payout.works.sum(line => line.contribution) + payout.publisher_top_up
       == payout.works.sum(line => line.top_up)
     and payout.publisher_top_up == max(payout.works.sum(line => line.minimum - line.earned), 0)
+}
+
+pub spec fn WorkPayout.names(self, author: Text) -> Bool {
+  @payments.any(payment => payment.author == author)
 }
 
 pub spec fn WorkPayout.paid_to(self, author: Text) -> Money {
@@ -100,6 +126,7 @@ const units_in_100_percent = 1_000_000
 fn royalty_on(revenue: Money, percent: Percent) -> Money {
   require revenue >= 0
   claim 0 <= result <= revenue
+  claim is_percent_of(result, revenue, percent)
 
   revenue.mul_div(percent.units, units_in_100_percent, :half_up)
     else panic("a royalty is no more than the revenue")
@@ -120,12 +147,7 @@ fn pay_work(work: Work, revenue: Money, royalty: Royalty, contribution: Money) -
 }
 
 fn divide_among(authors: [Author], paid: Money) -> List<Payment> {
-  claim result.size == authors.size and result.sum(payment => payment.amount) == paid
-  claim every i, payment in result {
-    payment.author == authors[i].name
-      and payment.amount >= 0
-      and is_proportional(payment.amount, paid, authors[i].parts, authors.sum(each => each.parts))
-  }
+  claim is_divided_among(result, authors, paid)
 
   amounts = split(paid, authors.map(author => Int(author.parts)))
   List.filled_by(authors.size, i => Payment { author: authors[i].name, amount: amounts[i] })
@@ -133,6 +155,7 @@ fn divide_among(authors: [Author], paid: Money) -> List<Payment> {
 
 fn total_by_author(lines: [WorkPayout]) -> Map<Text, Money> {
   claim result.values().sum() == lines.sum(line => line.payments.sum(payment => payment.amount))
+  claim every author: Text { result.has(author) == lines.any(line => line.names(author)) }
   claim every author: Text {
     (result.get(author) else 0) == lines.sum(line => line.paid_to(author))
   }

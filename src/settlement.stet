@@ -6,7 +6,7 @@ import json { Json }
 import ./allocation { Allocation, allocate }
 import ./catalog { Catalog }
 import ./money { Money, split }
-import ./payout { Payout, honors, pay, takes_only_what_is_needed }
+import ./payout { Payout, honors, pay, takes_only_what_is_needed, totals_match_payments }
 import ./reading { ReadingLog }
 import ./tally { Tally }
 import ./terms { Period, Work }
@@ -28,9 +28,10 @@ pub fn settle(catalog: Catalog, log: ReadingLog) -> Settlement {
   claim result.payout.authors.values().sum() + result.payout.publisher == result.fees
   claim result.pooled.authors.values().sum() + result.pooled.publisher == result.fees
 
-  // Every work's authors get at least its minimum.
+  // Every work's own authors get what its contract says, and at least its minimum.
   claim result.payout.works.size == catalog.works.size
   claim every i, line in result.payout.works { honors(line, catalog.works[i]) }
+  claim totals_match_payments(result.payout)
   claim takes_only_what_is_needed(result.payout)
 
   // Each fee is divided by the reading of the firm that paid it, and by nobody else's.
