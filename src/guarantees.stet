@@ -1,7 +1,7 @@
 // Raises each work to its guaranteed minimum, with money from the works that earned more than
 // theirs.
 
-import ./money { Amount, Money, split }
+import ./money { Amount, Money, is_proportional, split }
 
 // A work's royalty before guarantees, and the least that its contract promises.
 pub data Royalty { earned: Amount, minimum: Amount }
@@ -27,6 +27,17 @@ pub fn fund(royalties: [Royalty]) -> Funding {
   // A work that contributes keeps its own minimum.
   claim every i, given in result.contributions {
     given == 0 or (given > 0 and royalties[i].earned - given >= royalties[i].minimum)
+  }
+
+  // Each work gives in proportion to its surplus, to within a cent.
+  claim every i, given in result.contributions {
+    royalties[i].surplus() == 0
+      or is_proportional(
+        given,
+        result.contributions.sum(),
+        royalties[i].surplus().units,
+        royalties.sum(royalty => royalty.surplus().units),
+      )
   }
 
   // The publisher pays only as far as the minimums exceed all that the works earned.

@@ -38,6 +38,7 @@ pub fn pay(works: [Work], revenue: [Money], unallocated: Money) -> Payout {
 
   claim totals_match_payments(result)
   claim takes_only_what_is_needed(result)
+  claim takes_in_proportion(result.works)
 
   royalties = List.filled_by(works.size, i => Royalty {
     earned: royalty_on(revenue[i], works[i].royalty_percent),
@@ -52,8 +53,21 @@ pub fn pay(works: [Work], revenue: [Money], unallocated: Money) -> Payout {
 
   // Money that moves between works cancels out, so authors gain only what the publisher adds.
   proof paid_in_total(lines)
+  prove lines.sum(line => line.earned) == royalties.sum(royalty => royalty.earned)
+  prove lines.sum(line => line.top_up) == royalties.sum(royalty => royalty.shortfall())
+  prove lines.sum(line => line.contribution) == funding.contributions.sum()
   prove lines.sum(line => line.paid)
     == royalties.sum(royalty => royalty.earned) + funding.from_publisher
+
+  prove takes_in_proportion(lines) by {
+    prove every i, line in lines { line.spare_cents() == royalties[i].surplus().units }
+    prove lines.sum(line => line.spare_cents()) == royalties.sum(royalty => royalty.surplus().units)
+  }
+
+  prove lines.sum(line => line.payments.sum(payment => payment.amount))
+    == lines.sum(line => line.paid)
+  prove lines.sum(line => line.minimum - line.earned)
+    == royalties.sum(royalty => royalty.minimum - royalty.earned)
 
   retained = revenue.sum() - royalties.sum(royalty => royalty.earned)
 
@@ -110,6 +124,21 @@ pub spec fn takes_only_what_is_needed(payout: Payout) -> Bool {
       == payout.works.sum(line => line.top_up)
     and payout.publisher_top_up == max(payout.works.sum(line => line.minimum - line.earned), 0)
 }
+
+// Whether each work gives toward guarantees in proportion to what it earned above its own minimum.
+pub spec fn takes_in_proportion(lines: [WorkPayout]) -> Bool {
+  taken = lines.sum(line => line.contribution)
+  spare = lines.sum(line => line.spare_cents())
+  every line in lines {
+    if line.spare_cents() == 0 {
+      line.contribution == 0
+    } else {
+      is_proportional(line.contribution, taken, line.spare_cents(), spare)
+    }
+  }
+}
+
+pub spec fn WorkPayout.spare_cents(self) -> Int { max(@earned.units - @minimum.units, 0) }
 
 pub spec fn WorkPayout.names(self, author: Text) -> Bool {
   @payments.any(payment => payment.author == author)

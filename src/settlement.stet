@@ -6,7 +6,9 @@ import json { Json }
 import ./allocation { Allocation, allocate }
 import ./catalog { Catalog }
 import ./money { Money, split }
-import ./payout { Payout, honors, pay, takes_only_what_is_needed, totals_match_payments }
+import ./payout {
+  Payout, honors, pay, takes_in_proportion, takes_only_what_is_needed, totals_match_payments,
+}
 import ./reading { ReadingLog }
 import ./tally { Tally }
 import ./terms { Period, Work }
@@ -33,6 +35,7 @@ pub fn settle(catalog: Catalog, log: ReadingLog) -> Settlement {
   claim every i, line in result.payout.works { honors(line, catalog.works[i]) }
   claim totals_match_payments(result.payout)
   claim takes_only_what_is_needed(result.payout)
+  claim takes_in_proportion(result.payout.works)
 
   // Each fee is divided by the reading of the firm that paid it, and by nobody else's.
   claim result.allocations.size == catalog.subscriptions.size
