@@ -46,6 +46,16 @@ pub fn Catalog.new(terms: Terms) -> Catalog fails InvalidTerms {
   claim if succeeds { is_permutation(result.subscriptions, terms.subscriptions) }
   claim if succeeds { is_permutation(result.works, terms.works) }
 
+  // Nor is a collection, or any setting. A Duration stops at 36,000 years, which no gap exceeds.
+  claim if succeeds { is_index_of(result.collections, terms.collections) }
+  claim if succeeds {
+    result.period == terms.period and result.fallback == terms.fallback
+  }
+
+  claim if succeeds {
+    result.repeat_window.micros() == min(terms.repeat_window_minutes * 60_000_000, 1 << 60)
+  }
+
   work_ids = check_works(terms.works)
   collections = index_collections(terms.collections, work_ids)
   check_subscriptions(terms.subscriptions, collections)
@@ -58,6 +68,20 @@ pub fn Catalog.new(terms: Terms) -> Catalog fails InvalidTerms {
     works: terms.works.sorted_by(work => work.id[..]),
     subscriptions: terms.subscriptions.sorted_by(each => (each.firm[..], each.collection[..])),
     collections,
+  }
+}
+
+// Whether `index` has just these collections, each with just the works that it lists.
+pub spec fn is_index_of(index: Map<Text, Set<Text>>, collections: [Collection]) -> Bool {
+  (every id, _ in index { collections.any(collection => collection.id == id) })
+    and every collection in collections {
+      index.get(collection.id) is some(contents) and has_same_works(contents, collection)
+    }
+}
+
+pub spec fn has_same_works(contents: Set<Text>, collection: Collection) -> Bool {
+  every work: Text {
+    contents.has(work) == collection.works.any(listed => listed == work)
   }
 }
 
@@ -91,20 +115,30 @@ fn check_authors(work: Work) {
 }
 
 fn index_collections(collections: [Collection], work_ids: Set<Text>) -> Map<Text, Set<Text>> {
+  claim if succeeds { is_index_of(result, collections) }
+
   var index = Map<Text, Set<Text>>()
   for collection in collections {
     if index.has(collection.id) { fail InvalidTerms.repeated_collection(collection.id) }
-
-    var contents = Set<Text>()
-    for work in collection.works.sorted() {
-      if not work_ids.has(work) { fail InvalidTerms.unknown_work(collection.id, work) }
-      contents.add(work)
-    }
-
-    index[collection.id] = contents
+    index[collection.id] = check_contents(collection, work_ids)
   }
 
   index
+}
+
+fn check_contents(collection: Collection, work_ids: Set<Text>) -> Set<Text> {
+  claim if succeeds { has_same_works(result, collection) }
+
+  var contents = Set<Text>()
+  works = collection.works.sorted()
+  for at, work in works {
+    invariant every id: Text { contents.has(id) == works[..at].any(listed => listed == id) }
+
+    if not work_ids.has(work) { fail InvalidTerms.unknown_work(collection.id, work) }
+    contents.add(work)
+  }
+
+  contents
 }
 
 fn check_subscriptions(subscriptions: [Subscription], collections: Map<Text, Set<Text>>) {
