@@ -42,6 +42,8 @@ pub InvalidTerms is Shown {
 }
 
 pub fn Catalog.new(terms: Terms) -> Catalog fails InvalidTerms {
+  claim succeeds == are_consistent(terms)
+
   // No fee or contract is lost or changed.
   claim if succeeds { is_permutation(result.subscriptions, terms.subscriptions) }
   claim if succeeds { is_permutation(result.works, terms.works) }
@@ -71,6 +73,19 @@ pub fn Catalog.new(terms: Terms) -> Catalog fails InvalidTerms {
   }
 }
 
+// Whether nothing is defined twice, every name is defined, and the money fits in one amount.
+pub spec fn are_consistent(terms: Terms) -> Bool {
+  terms.works.all_distinct(work => work.id)
+    and terms.works.all(work => work.authors.all_distinct(author => author.name))
+    and terms.collections.all_distinct(collection => collection.id)
+    and terms.collections.all(each => each.works.all(id => terms.works.any(work => work.id == id)))
+    and terms.subscriptions.all_distinct(each => (each.firm, each.collection))
+    and terms.subscriptions.all(each => terms.collections.any(sold => sold.id == each.collection))
+    and terms.subscriptions.sum(each => each.fee.units)
+        + terms.works.sum(work => work.minimum.units)
+      <= Int.max_value()
+}
+
 // Whether `index` has just these collections, each with just the works that it lists.
 pub spec fn is_index_of(index: Map<Text, Set<Text>>, collections: [Collection]) -> Bool {
   (every id, _ in index { collections.any(collection => collection.id == id) })
@@ -94,7 +109,12 @@ pub fn Catalog.contents(self, collection: Str) -> read Set<Text> {
 
 // Returns the works' ids.
 fn check_works(works: [Work]) -> Set<Text> {
-  claim if succeeds { works.all_distinct(work => work.id) }
+  claim succeeds
+    == (works.all_distinct(work => work.id)
+      and works.all(work => work.authors.all_distinct(author => author.name)))
+  claim if succeeds {
+    every id: Text { result.has(id) == works.any(work => work.id == id) }
+  }
 
   var ids = Set<Text>()
   for work in works {
@@ -107,14 +127,21 @@ fn check_works(works: [Work]) -> Set<Text> {
 }
 
 fn check_authors(work: Work) {
+  claim succeeds == work.authors.all_distinct(author => author.name)
+
   var names = Set<Text>()
-  for author in work.authors {
+  for at, author in work.authors {
+    invariant every name in names { work.authors[..at].any(earlier => earlier.name == name) }
+
     if names.has(author.name) { fail InvalidTerms.repeated_author(work.id, author.name) }
     names.add(author.name)
   }
 }
 
 fn index_collections(collections: [Collection], work_ids: Set<Text>) -> Map<Text, Set<Text>> {
+  claim succeeds
+    == (collections.all_distinct(collection => collection.id)
+      and collections.all(collection => collection.works.all(id => work_ids.has(id))))
   claim if succeeds { is_index_of(result, collections) }
 
   var index = Map<Text, Set<Text>>()
@@ -127,6 +154,7 @@ fn index_collections(collections: [Collection], work_ids: Set<Text>) -> Map<Text
 }
 
 fn check_contents(collection: Collection, work_ids: Set<Text>) -> Set<Text> {
+  claim succeeds == collection.works.all(id => work_ids.has(id))
   claim if succeeds { has_same_works(result, collection) }
 
   var contents = Set<Text>()
@@ -142,8 +170,16 @@ fn check_contents(collection: Collection, work_ids: Set<Text>) -> Set<Text> {
 }
 
 fn check_subscriptions(subscriptions: [Subscription], collections: Map<Text, Set<Text>>) {
+  claim succeeds
+    == (subscriptions.all_distinct(each => (each.firm, each.collection))
+      and subscriptions.all(each => collections.has(each.collection)))
+
   var seen = Set<(Text, Text)>()
-  for Subscription { firm, collection, .. } in subscriptions {
+  for at, Subscription { firm, collection, .. } in subscriptions {
+    invariant every pair in seen {
+      subscriptions[..at].any(each => (each.firm, each.collection) == pair)
+    }
+
     if not collections.has(collection) { fail InvalidTerms.unknown_collection(firm, collection) }
 
     // A row that was pasted twice would pay out money that never came in.
