@@ -16,10 +16,34 @@ pub type ReadingLog { pub readonly firms: Map<Text, FirmReading> }
 pub type FirmReading { pub readonly works: Map<Text, WorkReading> }
 pub type WorkReading { times_by_reader: Map<Text, List<Moment>> }
 
-pub fn ReadingLog.new() -> ReadingLog { ReadingLog { firms: Map() } }
+pub fn ReadingLog.new() -> ReadingLog {
+  claim result.firms.is_empty()
+
+  ReadingLog { firms: Map() }
+}
+
+// When a firm's reader viewed a work, in the order that the views were recorded.
+pub spec fn ReadingLog.times_of(self, firm: Text, work: Text, reader: Text) -> [Moment] {
+  reading = @firms.get(firm) else return []
+  views = reading.works.get(work) else return []
+  views.times_by_reader.get(reader) else []
+}
 
 // Views may be recorded in any order.
 pub fn ReadingLog.record(edit self, view: View) {
+  // The view is kept under its own firm, work and reader, and no other view is added or lost.
+  claim @times_of(view.firm, view.work, view.reader)
+    == (old self).times_of(view.firm, view.work, view.reader) + [view.at]
+  claim every firm: Text {
+    every work: Text {
+      every reader: Text {
+        (firm == view.firm and work == view.work and reader == view.reader)
+          or @times_of(firm, work, reader) == (old self).times_of(firm, work, reader)
+      }
+    }
+  }
+
+  // Other firms' records aren't even reordered.
   claim every other: Text {
     other == view.firm or identical(@firms.get(other), (old @firms).get(other))
   }
