@@ -2,6 +2,8 @@
 
 pub module
 
+part proofs/reading
+
 import csv
 import ./terms { Name, Period }
 
@@ -64,15 +66,61 @@ pub fn ReadingLog.count_views(self, is_wanted: fn(Moment) -> Bool) -> Int {
   views
 }
 
+// Whether there's a view at this microsecond, and none in the window before it.
+pub spec fn begins_sitting(times: [Moment], micros: Int, window: Duration) -> Bool {
+  times.any(time => time.micros() == micros)
+    and not times.any(time => micros - window.micros() <= time.micros() < micros)
+}
+
+// How many of the period's microseconds begin a sitting. This goes by the clock and not by the
+// list, so neither the order of the views nor a view that's listed twice can matter.
+pub spec fn sittings_begun(times: [Moment], period: Period, window: Duration) -> Int {
+  range_list(period.start_micros(), period.end_micros())
+    .count(micros => begins_sitting(times, micros, window))
+}
+
+pub spec fn WorkReading.sittings(self, period: Period, window: Duration) -> Int {
+  @times_by_reader.values().sum(times => sittings_begun(times, period, window))
+}
+
+// Whether each view but the earliest comes within the window of an earlier one.
+pub spec fn is_one_sitting(times: [Moment], window: Duration) -> Bool {
+  every time in times {
+    times.all(other => other >= time) or times.any(other => other < time and time - other <= window)
+  }
+}
+
 pub fn WorkReading.count_uses(self, period: Period, window: Duration) -> Int {
+  // Each sitting that a reader began in the period is one use.
+  claim if window >= 0s { result == @sittings(period, window) }
+
+  // There are never more uses than views in the period.
+  claim 0
+    <= result
+    <= @times_by_reader.values().sum(times => times.count(at => period.includes(at)))
+
+  // Readers who never pause make one use each at most, however many views they pile up.
+  claim if window >= 0s and every _, times in @times_by_reader { is_one_sitting(times, window) } {
+    result <= @times_by_reader.size
+  }
+
   var total = 0
-  for _, times in @times_by_reader { total += count_sittings(times.sorted(), period, window) }
+  for _, times in @times_by_reader {
+    proof has_no_long_gap(times.sorted(), times, window)
+    proof order_is_ignored(times.sorted(), times, period, window)
+    total += count_sittings(times.sorted(), period, window)
+  }
+
   total
 }
 
 // Counts one reader's sittings with one work. A sitting lasts until a gap that's longer than the
 // window. It belongs to the period in which it began, so that two periods never both pay for it.
 fn count_sittings(sorted_times: [Moment], period: Period, window: Duration) -> Int {
+  proved require sorted_times.is_sorted()
+
+  claim if window >= 0s { result == sittings_begun(sorted_times, period, window) }
+
   // There are never more uses than views in the period.
   claim 0 <= result <= sorted_times.count(time => period.includes(time))
 
@@ -85,6 +133,12 @@ fn count_sittings(sorted_times: [Moment], period: Period, window: Duration) -> I
 
   var sittings = 0
   for i, time in sorted_times {
+    invariant if window >= 0s {
+      sittings == sittings_begun(sorted_times[..i], period, window)
+    }
+
+    proof one_more_view(sorted_times, i, period, window)
+
     is_repeat = i > 0 and time - sorted_times[i - 1] <= window
     if not is_repeat and period.includes(time) { sittings += 1 }
   }

@@ -47,6 +47,12 @@ pub type Contents = List<Name> where it.size > 0, "can't be empty"
 
 pub data Subscription { firm: Name, collection: Name, fee: Amount }
 
+// The period's first microsecond, and the first one after it.
+pub spec fn Period.start_micros(self) -> Int { time.epoch_day(@first_day) * 86_400_000_000 }
+pub spec fn Period.end_micros(self) -> Int { (time.epoch_day(@last_day) + 1) * 86_400_000_000 }
+
 pub fn Period.includes(self, moment: Moment) -> Bool {
+  claim result == (@start_micros() <= moment.micros() < @end_micros())
+
   @first_day.start_of_day() <= moment < @last_day.start_of_day() + 24h
 }

@@ -1,0 +1,64 @@
+// The lemmas that tie the count of sorted views to the definition of a sitting.
+
+part of reading
+
+proof fn order_is_ignored(a: [Moment], b: [Moment], period: Period, window: Duration) {
+  require is_permutation(a, b)
+
+  claim sittings_begun(a, period, window) == sittings_begun(b, period, window)
+
+  count_same(
+    range_list(period.start_micros(), period.end_micros()),
+    micros => begins_sitting(a, micros, window),
+    micros => begins_sitting(b, micros, window),
+  )
+}
+
+// The latest view can only begin a sitting at its own microsecond.
+proof fn one_more_view(times: [Moment], at: Int, period: Period, window: Duration) {
+  require 0 <= at < times.size, times.is_sorted()
+
+  spec now = times[at].micros()
+  spec is_new = at == 0 or now - times[at - 1].micros() > window.micros()
+
+  claim if window >= 0s {
+    sittings_begun(times[..at + 1], period, window)
+      == sittings_begun(times[..at], period, window)
+        + Int(is_new and period.start_micros() <= now < period.end_micros())
+  }
+
+  if window < 0s { return }
+
+  clock = range_list(period.start_micros(), period.end_micros())
+  (before, after) = (times[..at], times[..at + 1])
+  prove every time in before { time <= times[at - 1] <= times[at] }
+  prove every micros in clock {
+    micros == now or begins_sitting(after, micros, window) == begins_sitting(before, micros, window)
+  }
+
+  prove Int(begins_sitting(after, now, window))
+    == Int(begins_sitting(before, now, window)) + Int(is_new)
+
+  if period.start_micros() <= now < period.end_micros() {
+    count_differs_at(
+      clock,
+      now - period.start_micros(),
+      micros => begins_sitting(after, micros, window),
+      micros => begins_sitting(before, micros, window),
+    )
+  } else {
+    count_same(
+      clock,
+      micros => begins_sitting(after, micros, window),
+      micros => begins_sitting(before, micros, window),
+    )
+  }
+}
+
+proof fn has_no_long_gap(sorted: [Moment], times: [Moment], window: Duration) {
+  require is_permutation(sorted, times), sorted.is_sorted()
+
+  claim if window >= 0s and is_one_sitting(times, window) {
+    every i in 1..sorted.size { sorted[i] - sorted[i - 1] <= window }
+  }
+}
