@@ -25,6 +25,23 @@ pub spec fn Allocation.amount_for(self, work: Text) -> Money {
   @shares.sum(share => if share.work == work { share.amount } else { 0 })
 }
 
+// The uses that a fee should go by.
+pub spec fn sittings_in(views: WorkReading, catalog: Catalog) -> Int {
+  views.sittings(catalog.period, catalog.repeat_window)
+}
+
+// Whether a fee stays with the publisher, or is spread over all of `contents`, as `rule` says.
+pub spec fn Allocation.follows(self, rule: Fallback, contents: Set<Text>) -> Bool {
+  @fallback == rule and match rule {
+    :publisher_keeps => @shares.is_empty() and @unallocated == @subscription.fee
+    :spread_evenly => @unallocated == 0
+      and (every work in contents { @shares.any(share => share.work == work) })
+      and every share in @shares {
+        share.uses == 0 and is_proportional(share.amount, @subscription.fee, 1, contents.size)
+      }
+  }
+}
+
 // `reading` is that of the firm that paid, or none if it read nothing.
 pub fn allocate(
   catalog: Catalog,
@@ -40,12 +57,20 @@ pub fn allocate(
   // Money never leaves the collection that it paid for.
   claim every share in result.shares { catalog.contents(subscription.collection).has(share.work) }
 
+  // No work is paid twice from one fee.
+  claim result.shares.all_distinct(share => share.work)
+
+  // A fee that no use divides follows the rule that the terms chose.
+  claim result.shares.any(share => share.uses > 0)
+    or result.follows(catalog.fallback, catalog.contents(subscription.collection))
+  claim (result.fallback is none) == result.shares.any(share => share.uses > 0)
+
   // Unless it's by the fallback, no money goes to a work that the firm didn't use.
   claim if result.fallback is none {
     every share in result.shares {
       reading is some(firm)
         and firm.works.get(share.work) is some(views)
-        and share.uses == uses_in(views, catalog)
+        and share.uses == sittings_in(views, catalog)
         and share.uses > 0
     }
   }
@@ -60,7 +85,7 @@ pub fn allocate(
   // Any work in the collection that the firm used has a share, and rules out the fallback.
   claim if reading is some(firm) {
     every work, views in firm.works {
-      if catalog.contents(subscription.collection).has(work) and uses_in(views, catalog) > 0 {
+      if catalog.contents(subscription.collection).has(work) and sittings_in(views, catalog) > 0 {
         result.fallback is none and result.shares.any(share => share.work == work)
       }
     }
@@ -76,14 +101,17 @@ pub fn allocate(
 
 // The works among `contents` that the firm used in the period, in order of their ids.
 fn usage_within(contents: Set<Text>, firm: FirmReading, catalog: Catalog) -> List<Usage> {
+  claim result.all_distinct(used => used.work)
   claim every used in result {
     contents.has(used.work)
       and firm.works.get(used.work) is some(views)
-      and used.uses == uses_in(views, catalog)
+      and used.uses == sittings_in(views, catalog)
   }
 
   claim every work, views in firm.works {
-    if contents.has(work) and uses_in(views, catalog) > 0 { result.any(used => used.work == work) }
+    if contents.has(work) and sittings_in(views, catalog) > 0 {
+      result.any(used => used.work == work)
+    }
   }
 
   var usage = List<Usage>()
@@ -97,6 +125,8 @@ fn usage_within(contents: Set<Text>, firm: FirmReading, catalog: Catalog) -> Lis
 }
 
 fn uses_in(views: WorkReading, catalog: Catalog) -> Int {
+  claim result == sittings_in(views, catalog)
+
   views.count_uses(catalog.period, catalog.repeat_window)
 }
 
@@ -124,6 +154,7 @@ fn divide_by_uses(subscription: Subscription, usage: [Usage]) -> Allocation {
 // No rule here may follow what's popular, or other firms' reading would move this firm's money.
 fn fall_back(subscription: Subscription, contents: Set<Text>, fallback: Fallback) -> Allocation {
   claim result.allocated() + result.unallocated == subscription.fee
+  claim result.follows(fallback, contents)
 
   match fallback {
     :publisher_keeps => Allocation {

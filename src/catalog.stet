@@ -16,6 +16,7 @@ pub type Catalog {
   pub readonly collections: Map<Text, Set<Text>>,
 }
   claim @works.all_distinct(work => work.id)
+  claim @repeat_window >= 0s
 
 pub type InvalidTerms =
   | repeated_work(work: Text)
