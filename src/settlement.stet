@@ -5,7 +5,7 @@ pub module
 import json { Json }
 import ./allocation { Allocation, allocate }
 import ./catalog { Catalog }
-import ./money { Money, split }
+import ./money { Money, is_proportional, split }
 import ./payout {
   Payout, honors, pay, takes_in_proportion, takes_only_what_is_needed, totals_match_payments,
 }
@@ -48,6 +48,22 @@ pub fn settle(catalog: Catalog, log: ReadingLog) -> Settlement {
     line.revenue == result.allocations.sum(allocation => allocation.amount_for(line.work))
   }
 
+  // The pooled comparison applies the same contracts and guarantees.
+  claim result.pooled.works.size == catalog.works.size
+  claim every i, line in result.pooled.works { honors(line, catalog.works[i]) }
+  claim totals_match_payments(result.pooled)
+  claim takes_only_what_is_needed(result.pooled)
+  claim takes_in_proportion(result.pooled.works)
+
+  // It divides the same revenue by the tally's uses.
+  claim is_pool_of(
+    result.pooled.works.map(line => line.revenue),
+    result.payout.works.map(line => line.revenue),
+    catalog.works.map(work => result.tally.uses_by_work.get(work.id) else 0),
+  )
+
+  claim result.period == catalog.period
+
   allocations = allocate_all(catalog, log)
   revenue = revenue_by_work(catalog.works, allocations)
   unallocated = allocations.sum(allocation => allocation.unallocated)
@@ -83,10 +99,21 @@ pub proof fn reading_moves_only_own_money(
   }
 }
 
+// Whether `pooled` is all of `revenue`, in proportion to the uses, or just `revenue` if there are
+// none.
+pub spec fn is_pool_of(pooled: [Money], revenue: [Money], use_counts: [Int]) -> Bool {
+  if use_counts.all(count => count == 0) { return pooled == revenue }
+
+  pooled.size == use_counts.size and pooled.sum() == revenue.sum() and every i, amount in pooled {
+    is_proportional(amount, revenue.sum(), use_counts[i], use_counts.sum())
+  }
+}
+
 // Puts the money that reached works in one pot, and divides it by everyone's uses. With no uses at
 // all, there's nothing to go by but the fallback, so it stays where it is.
 fn pool(revenue: [Money], use_counts: [Int]) -> List<Money> {
   claim result.sum() == revenue.sum()
+  claim is_pool_of(result, revenue, use_counts)
 
   if use_counts.all(count => count == 0) { return copy revenue }
   split(revenue.sum(), use_counts)
