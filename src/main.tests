@@ -1,5 +1,8 @@
 // These tests run the real main on a simulated machine.
+import time
 import server/scenarios { CommandResult, run_command, write_file }
+import ./samples { log_of }
+import ./scenes { crowded_scene }
 
 const demo_terms: Str = embed "../demo/terms.json"
 const demo_sessions: Str = embed "../demo/sessions.csv"
@@ -116,5 +119,32 @@ test "the JSON has exact amounts, which add up" with scenarios {
     expect settlement.payout.authors["Okafor"] == 714.55
     expect settlement.payout.authors.values().sum() + settlement.payout.publisher == 18_000
     expect run_command("terms sessions --json --author Chen").exit_code == 2
+  })
+}
+
+test "the command gives the library's settlement for the same terms and views" (seed: u64)
+    with scenarios {
+  scene = crowded_scene(seed)
+  var sessions = "firm,reader,work,at\n"
+  for seen in scene.views() {
+    sessions.add("{seen.firm},{seen.reader},{seen.work},{time.format(seen.at)}\n")
+  }
+
+  with_demo(() => {
+    write_file("terms", json.encode(scene.terms()))
+    write_file("sessions", sessions)
+    expect json.decode_strict<Settlement>(run_command("terms sessions --json").stdout)
+      == settle(Catalog.new(scene.terms()), log_of(scene.views()))
+  })
+}
+
+test "a name with another case or a space is another name" with scenarios {
+  with_demo(() => {
+    rows = ["idle,sam,probate", "Idle ,sam,probate", "Idle,sam,Probate", "Idle,sam, probate"]
+    sessions = demo_sessions + rows.map(row => "{row},2026-02-01T00:00:00Z\n").join("")
+    before = json.decode_strict<Settlement>(run_command("terms sessions --json").stdout)
+    after = json.decode_strict<Settlement>(run_command("terms - --json", input: sessions).stdout)
+    expect after.payout == before.payout and after.pooled == before.pooled
+    expect after.tally.unsubscribed.size == before.tally.unsubscribed.size + rows.size
   })
 }
