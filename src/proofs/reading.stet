@@ -32,23 +32,16 @@ proof fn one_more_view(times: [Moment], at: Int, period: Period, window: Duratio
   clock = range_list(period.start_micros(), period.end_micros())
   (before, after) = (times[..at], times[..at + 1])
   prove every time in before { time <= times[at - 1] <= times[at] }
+
+  // No earlier microsecond looks ahead to the new view, and no later one has a view.
   prove every micros in clock {
     micros == now or begins_sitting(after, micros, window) == begins_sitting(before, micros, window)
   }
-
-  prove Int(begins_sitting(after, now, window))
-    == Int(begins_sitting(before, now, window)) + Int(is_new)
 
   if period.start_micros() <= now < period.end_micros() {
     count_differs_at(
       clock,
       now - period.start_micros(),
-      micros => begins_sitting(after, micros, window),
-      micros => begins_sitting(before, micros, window),
-    )
-  } else {
-    count_same(
-      clock,
       micros => begins_sitting(after, micros, window),
       micros => begins_sitting(before, micros, window),
     )
