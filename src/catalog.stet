@@ -105,6 +105,9 @@ pub spec fn has_same_works(contents: Set<Text>, collection: Collection) -> Bool 
 pub fn Catalog.contents(self, collection: Str) -> read Set<Text> {
   require @collections.has(collection)
 
+  // Both `allocate` and its claims call this, so they wouldn't notice a slip in it.
+  claim identical(result, @collections[collection])
+
   @collections[collection]
 }
 
