@@ -18,6 +18,12 @@ pub type Catalog {
   claim @works.all_distinct(work => work.id)
   claim @repeat_window >= 0s
 
+  // Every fee has a collection to go to, and every collection's works have contracts.
+  claim every subscription in @subscriptions { @collections.has(subscription.collection) }
+  claim every _, contents in @collections {
+    every id in contents { @works.any(work => work.id == id) }
+  }
+
 pub type InvalidTerms =
   | repeated_work(work: Text)
   | repeated_author(work: Text, author: Text)
