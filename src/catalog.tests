@@ -65,3 +65,15 @@ test "a value that's out of range is refused as it's read" {
 
   expect false
 }
+
+fn message_of(refusal: InvalidTerms) -> Text { "{refusal}" }
+
+test message_of {
+  :repeated_work("tax")                => `work "tax" is listed twice`
+  :repeated_author("tax", "Ada")       => `work "tax" lists author "Ada" twice`
+  :repeated_collection("all")          => `collection "all" is listed twice`
+  :repeated_subscription("Big", "all") => `"Big" subscribes to "all" twice`
+  :unknown_work("all", "tax")          => `collection "all" has unknown work "tax"`
+  :unknown_collection("Big", "all")    => `"Big" subscribes to unknown collection "all"`
+  :too_much_money                      => "the fees and minimums add up to more than 92233720368547758.07"
+}
