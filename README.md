@@ -60,28 +60,62 @@ which src/statements.stet can lay out as text. Only the command touches files.
 
 ## What's proved
 
-For every settlement that's returned:
+The proofs start from the `Terms` and each `View`, and stop at the `Settlement`. They cover every
+call that returns. Reading the files and printing the statements are only tested.
 
-- Author payments and the publisher's share add up to the fees, to the cent. So do the pooled ones.
+**The input**
+
+- `Catalog.new` refuses terms exactly when they repeat a work, a work's author, a collection or a
+  subscription, name an unknown work or collection, or hold too much money. Otherwise it keeps every
+  fee and contract, each collection's contents, the period, the window and the fallback.
+- A new log is empty. `record` keeps a view under its own firm, work and reader, and adds or loses
+  no other.
+
+**Uses and fees**
+
+- A firm's uses of a work are exactly the sittings that its readers began in the period, from the
+  first day's first microsecond to the last day's last. A sitting begins at a moment with a view,
+  if that reader has no view of the work in the window before it. So a reader who never pauses makes
+  one use at most, and there are never more uses than views in the period.
+- If a firm has uses in a collection, the whole fee goes to those works, in proportion to the uses,
+  to within a cent each. Otherwise it follows the terms' fallback: the publisher keeps it all, or
+  it's spread evenly over the whole collection, to within a cent each. No fee goes to a work outside
+  its collection, or twice to one work.
 - Before guarantees, a firm's reading moves only that firm's money. Recording a view changes no
   other firm's record, a fee's division depends on no other firm's record, and a work's revenue is
   just its shares of the fees.
-- If a firm has uses in a collection, the whole fee goes to those works, in proportion to the uses
-  that were counted, to within a cent each. No fee goes to a work outside its collection.
+
+**Payments**
+
+- Author payments and the publisher's share add up to the fees, to the cent.
+- A work earns its contract's percentage of its revenue, to the nearest cent, with halves up.
 - Every work is paid at least its minimum, so funding one guarantee never pushes another work below
-  its own. No more is taken than the guarantees need, and the publisher adds money only as far as
-  the minimums exceed all the royalties earned.
-- All of a work's payment goes to authors, no author's payment is negative, and an author's total
-  is the sum of their payments.
-- A reader's views of a work, once sorted, give no more uses than there are views in the period,
-  and at most one if no gap is longer than the window.
+  its own. No more is taken than the guarantees need, and each work gives in proportion to what it
+  earned above its minimum, to within a cent. The publisher adds money only as far as the minimums
+  exceed all the royalties earned.
+- All of a work's payment goes to the authors that its contract names, in proportion to their parts,
+  to within a cent each, and no payment is negative. The totals name just those authors, each with
+  the sum of their payments.
+- All of that holds for the pooled payments too. Their revenue is the money that reached works,
+  divided by the tally's uses, to within a cent each, or left where it is if the tally has none.
+  That the tally counts the right uses is only tested.
 
 ## What's only tested
 
-- Against a plain model, on generated input: the exact count of uses, the fallback, the royalty
-  percentage, how funding is shared among works, who gets odd cents, and the pooled amounts.
-  Generated input also tests that the order of works, subscriptions and views changes nothing.
-- By examples: reading both files, building the collections, the report of reading that wasn't
-  counted, and the statements' text and JSON.
-- That `settle` always returns. Overflow and lookups are checked at run time, and would stop it
-  before it gave a wrong amount. It's tested with the largest amounts that the terms allow.
+- Against a plain model: who gets odd cents, the order of a settlement's lists, and the tally, which
+  has the pool's uses and the report of reading that wasn't counted. The model checks every amount
+  too. Its generated input varies the works, authors, parts, percentages, collections, window and
+  period, and has views on and beside both ends of the period.
+- On generated input: that the order of the terms and views changes nothing, that the command's JSON
+  is the library's settlement, that the statements print each amount in its place, and that an
+  author's statement names no firm.
+- By examples: refusing malformed files, the wording of refusals, the statements' layout, and what
+  demo/library.stet prints.
+- That `settle` always returns. It's tested with the largest amounts that the terms allow, and with
+  a large publisher's quarter.
+
+## What's checked at run time
+
+- Each value's range, such as a fee that isn't negative or a name that isn't blank. The command
+  refuses a file that breaks one.
+- Overflow and lookups, which would stop `settle` before it gave a wrong amount.
