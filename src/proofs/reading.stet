@@ -31,7 +31,6 @@ proof fn one_more_view(times: [Moment], at: Int, period: Period, window: Duratio
 
   clock = range_list(period.start_micros(), period.end_micros())
   (before, after) = (times[..at], times[..at + 1])
-  prove every time in before { time <= times[at - 1] <= times[at] }
 
   // No earlier microsecond looks ahead to the new view, and no later one has a view.
   prove every micros in clock {
