@@ -1,5 +1,4 @@
 // Generates terms and views for the tests to share. There are few names, so that they often meet.
-import arrays
 import random
 import ./money { Money }
 import ./reading { View }
@@ -41,6 +40,10 @@ pub type Scene {
 
 fn pick<T: Copy>(edit rng: random.Rng, choices: [T]) -> T { choices[rng.below(choices.size)] }
 
+fn pick_books(edit rng: random.Rng, count: Size) -> List<Book> {
+  List.filled_by(count, _ => pick(edit rng, Book.all))
+}
+
 // A generated Scene is usually sparse. In this one, most works have several authors and readers,
 // and the minimums are about as large as the royalties, so that several works fund several others.
 pub fn crowded_scene(seed: u64) -> Scene {
@@ -56,7 +59,7 @@ pub fn crowded_scene(seed: u64) -> Scene {
       minimum: rng.below(pick(edit rng, [1, 100_000, 1_000_000])),
       credits: List.filled_by(5, _ => (pick(edit rng, Person.all), 1 + rng.below(5))),
     }),
-    shelves: arrays.map([8, 4, 2], size => List.filled_by(size, _ => pick(edit rng, Book.all))),
+    shelves: [pick_books(edit rng, 8), pick_books(edit rng, 4), pick_books(edit rng, 2)],
     fees: List.filled_by(
       6,
       _ => (pick(edit rng, Firm.all), pick(edit rng, Shelf.all), rng.below(1_000_000)),
