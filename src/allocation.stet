@@ -116,6 +116,9 @@ fn usage_within(contents: Set<Text>, firm: FirmReading, catalog: Catalog) -> Lis
 
   var usage = List<Usage>()
   for work, views in firm.works {
+    // A Map has each key once, so no work can come up again.
+    invariant usage.all_distinct(used => used.work) and usage.all(used => not _rest.has(used.work))
+
     if not contents.has(work) { continue }
     count = uses_in(views, catalog)
     if count > 0 { usage.push(Usage { work, uses: count }) }

@@ -53,4 +53,13 @@ proof fn has_no_long_gap(sorted: [Moment], times: [Moment], window: Duration) {
   claim if window >= 0s and is_one_sitting(times, window) {
     every i in 1..sorted.size { sorted[i] - sorted[i - 1] <= window }
   }
+
+  if window < 0s or not is_one_sitting(times, window) { return }
+
+  // Whichever earlier view is within the window, the one just before is at least as close.
+  prove every i in 1..sorted.size { sorted[i] - sorted[i - 1] <= window } by {
+    prove times.has(sorted[i]) and times.has(sorted[i - 1])
+    prove every other in sorted { other >= sorted[i] or other <= sorted[i - 1] }
+    prove every other in times { other >= sorted[i] or other <= sorted[i - 1] }
+  }
 }
