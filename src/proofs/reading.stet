@@ -60,5 +60,8 @@ proof fn has_no_long_gap(sorted: [Moment], times: [Moment], window: Duration) {
   prove every i in 1..sorted.size { sorted[i] - sorted[i - 1] <= window } by {
     prove times.has(sorted[i]) and times.has(sorted[i - 1])
     prove every other in sorted { other >= sorted[i] or other <= sorted[i - 1] }
+
+    // No view lies between two neighbors. Without this step, the proof takes a long search.
+    prove every other in times { other >= sorted[i] or other <= sorted[i - 1] }
   }
 }
