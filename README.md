@@ -16,7 +16,7 @@ the firm read. One heavy user steers only its own fee.
 
 ## The command
 
-    stet build
+    stet build src/royalties/main.stet -o tmp/main
     tmp/main demo/terms.json demo/sessions.csv                  # the publisher's statement
     tmp/main demo/terms.json demo/sessions.csv --author Okafor  # one author's statement
     tmp/main demo/terms.json demo/sessions.csv --firm Hart      # where one firm's fees went
@@ -50,9 +50,14 @@ is a time with its offset. Other columns are ignored.
 
 ## The library
 
+Add this folder to your project under a scope of your choice, and then import `press/royalties`,
+`press/royalties/catalog` and so on:
+
+    stet add FOLDER press/royalties
+
 Check your `Terms` with `Catalog.new`, `record` each `View` in a `ReadingLog`, and call
-`settle(catalog, log)` from [src/settlement.stet](src/settlement.stet). The result is plain data,
-which src/statements.stet can lay out as text. Only the command touches files.
+`settle(catalog, log)` from [royalties.stet](royalties.stet). The result is plain data,
+which statements.stet can lay out as text. Only the command touches files.
 [demo/library.stet](demo/library.stet) is a whole program to start from:
 
     stet build demo/library.stet -o tmp/demo
@@ -109,8 +114,8 @@ call that returns. Reading the files and printing the statements are only tested
 - On generated input: that the order of the terms and views changes nothing, that the command's JSON
   is the library's settlement, that the statements print each amount in its place, and that an
   author's statement names no firm.
-- By examples: refusing malformed files, the wording of refusals, the statements' layout, and what
-  demo/library.stet prints.
+- By examples: refusing malformed files, the wording of refusals, the statements' layout, what
+  demo/library.stet prints, and that another project can add the library and build on it.
 - That `settle` always returns. It's tested with the largest amounts that the terms allow, and with
   a large publisher's quarter.
 

@@ -1,9 +1,9 @@
 // Calls the library directly, with no files. Two firms pay the same, and one reads far more.
+import royalties { settle }
 import time
-import /src/catalog { Catalog }
-import /src/reading { ReadingLog, View }
-import /src/settlement { settle }
-import /src/terms { Author, Collection, Period, Subscription, Terms, Work }
+import royalties/catalog { Catalog }
+import royalties/reading { ReadingLog, View }
+import royalties/terms { Author, Collection, Period, Subscription, Terms, Work }
 
 const january = Period {
   first_day: time.Date { year: 2026, month: 1, day: 1 },

@@ -11,7 +11,7 @@ cd "$scratch/billing"
 stet add "$library" press/royalties
 
 # Whatever the demo and the command do, a user's program can do with the same imports.
-for program in "$library/demo/library.stet" "$library/src/main.stet"; do
+for program in "$library/demo/library.stet" "$library/src/royalties/main.stet"; do
   sed 's#^import royalties#import press/royalties#' "$program" > src/main.stet
   stet needs --fix
   stet check

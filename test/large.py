@@ -8,12 +8,16 @@ import os
 import random
 import subprocess
 import sys
+import tempfile
 from decimal import Decimal
 
 VIEWS = int(sys.argv[1]) if len(sys.argv) > 1 else 500_000
 WORKS, FIRMS, COLLECTIONS = 5000, 5000, 20
 IDLE_FIRMS = 200
 rng = random.Random(1)
+program = os.path.abspath(os.environ["PROGRAM"])
+scratch = tempfile.TemporaryDirectory()
+os.chdir(scratch.name)
 
 works = [
     {
@@ -50,7 +54,7 @@ with open("sessions.csv", "w") as file:
         at = f"2026-02-{rng.randint(1, 28):02}T{rng.randrange(24):02}:{rng.randrange(60):02}:00Z"
         file.write(f"f{firm},r{rng.randrange(10)},{work},{at}\n")
 
-output = subprocess.check_output([os.environ["PROGRAM"], "terms.json", "sessions.csv", "--json"])
+output = subprocess.check_output([program, "terms.json", "sessions.csv", "--json"])
 settlement = json.loads(output, parse_float=Decimal)
 
 assert settlement["tally"]["views_in_period"] == VIEWS

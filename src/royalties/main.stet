@@ -2,13 +2,13 @@
 import cli
 import io
 import json
+import royalties { Settlement, settle }
 import system
-import ./catalog { Catalog }
-import ./reading { ReadingLog }
-import ./sessions { InvalidSessions, SessionReader }
-import ./settlement { Settlement, settle }
-import ./statements
-import ./terms { Terms }
+import royalties/catalog { Catalog }
+import royalties/reading { ReadingLog }
+import royalties/sessions { InvalidSessions, SessionReader }
+import royalties/statements
+import royalties/terms { Terms }
 
 // Divides each firm's subscription fees among the works that it read, and says what's owed to whom.
 data Options {

@@ -8,7 +8,7 @@ import ./payout { Payment, Payout }
 import ./reading { View }
 import ./samples { log_of }
 import ./scenes { Scene, crowded_scene }
-import ./settlement { settle }
+import ./royalties { settle }
 import ./tally { Tally, Unsubscribed }
 import ./terms { Fallback, Subscription, Terms }
 

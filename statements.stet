@@ -7,7 +7,7 @@ import unicode
 import ./allocation { Allocation }
 import ./money { Money }
 import ./payout { WorkPayout }
-import ./settlement { Settlement }
+import ./royalties { Settlement }
 import ./tally { Tally }
 
 // The publisher's statement, with the totals and a line for each work and each author.

@@ -1,12 +1,12 @@
 // These tests run the real main on a simulated machine.
 import time
 import server/scenarios { CommandResult, run_command, write_file }
-import ./samples { log_of }
-import ./scenes { crowded_scene }
+import /samples { log_of }
+import /scenes { crowded_scene }
 
-const demo_terms: Str = embed "../demo/terms.json"
-const demo_sessions: Str = embed "../demo/sessions.csv"
-const demo_summary: Str = embed "../demo/summary.txt"
+const demo_terms: Str = embed "../../demo/terms.json"
+const demo_sessions: Str = embed "../../demo/sessions.csv"
+const demo_summary: Str = embed "../../demo/summary.txt"
 
 fn with_demo(scene: fn()) {
   files = [("terms", demo_terms), ("sessions", demo_sessions)]

@@ -2,7 +2,7 @@
 import ./catalog { Catalog }
 import ./samples { log_of }
 import ./scenes { crowded_scene }
-import ./settlement { settle }
+import ./royalties { settle }
 
 fn settled(seed: u64) -> Settlement {
   scene = crowded_scene(seed)
