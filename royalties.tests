@@ -34,6 +34,15 @@ test "the publisher can keep an unused fee" {
   expect payout.publisher == 1000
 }
 
+test "a firm that was already reading when the period began pays for what it read" {
+  across_midnight = [view("Small", "wills", -10), view("Small", "wills", 10)]
+  expect revenues(settled(small_terms(), across_midnight).payout) == [333.34, 333.33, 433.33]
+
+  once_a_day = Terms { ..small_terms(), repeat_window_minutes: 24 * 60, fallback: :publisher_keeps }
+  every_day = List.filled_by(91, day => view("Small", "wills", (day - 1) * 24 * 60))
+  expect revenues(settled(once_a_day, every_day).payout) == [0, 0, 100]
+}
+
 test "empty terms settle to nothing" {
   terms = Terms { period: first_quarter, works: [], collections: [], subscriptions: [] }
   settlement = settled(terms, [view("Big", "tax")])
