@@ -91,6 +91,16 @@ pub fn allocate(
     }
   }
 
+  // However views are collapsed, a work that the firm opened in the period is never left out.
+  claim if reading is some(firm) {
+    every work, views in firm.works {
+      if catalog.contents(subscription.collection).has(work)
+          and views.readers_in(catalog.period) > 0 {
+        result.fallback is none and result.shares.any(share => share.work == work)
+      }
+    }
+  }
+
   contents = catalog.contents(subscription.collection)
   firm = reading else return fall_back(subscription, contents, catalog.fallback)
   usage = usage_within(contents, firm, catalog)

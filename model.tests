@@ -160,6 +160,15 @@ test "the order of the input changes nothing" (scene: Scene) {
     == settle(Catalog.new(scene.terms()), log_of(scene.views()))
 }
 
+test "views outside the period change no payment" (seed: u64) {
+  scene = crowded_scene(seed)
+  (catalog, views) = (Catalog.new(scene.terms()), scene.views())
+  within_period = views.filter(seen => is_in_period(scene.terms(), seen))
+  (whole, trimmed) = (settle(catalog, log_of(views)), settle(catalog, log_of(within_period)))
+  expect whole.allocations == trimmed.allocations
+  expect whole.payout == trimmed.payout and whole.pooled == trimmed.pooled
+}
+
 test "a log that's loaded twice pays the same" (scene: Scene) {
   (catalog, views) = (Catalog.new(scene.terms()), scene.views())
   expect settle(catalog, log_of(views + views)).payout == settle(catalog, log_of(views)).payout

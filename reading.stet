@@ -83,6 +83,11 @@ pub spec fn WorkReading.sittings(self, period: Period, window: Duration) -> Int 
   @times_by_reader.values().sum(times => sittings_begun(times, period, window))
 }
 
+// How many readers viewed the work in the period.
+pub spec fn WorkReading.readers_in(self, period: Period) -> Int {
+  @times_by_reader.values().count(times => times.any(at => period.includes(at)))
+}
+
 // Whether each view but the earliest comes within the window of an earlier one.
 pub spec fn is_one_sitting(times: [Moment], window: Duration) -> Bool {
   every time in times {
@@ -93,6 +98,9 @@ pub spec fn is_one_sitting(times: [Moment], window: Duration) -> Bool {
 pub fn WorkReading.count_uses(self, period: Period, window: Duration) -> Int {
   // Each sitting that a reader began in the period is one use.
   claim if window >= 0s { result == @sittings(period, window) }
+
+  // Whoever viewed the work in the period has used it.
+  claim result >= @readers_in(period)
 
   // There are never more uses than views in the period.
   claim 0
