@@ -11,20 +11,21 @@
    (the default), or leave it with the publisher. Following what other firms read isn't offered,
    since that would break rule 2 below.
 4. **What is a repeated view?** Here it's one by the same reader at the same firm, of the same
-   work, at most 30 minutes after their last. The terms can set another window.
+   work, at most 30 minutes after their last. The terms can set another window. A sitting that
+   spans two periods counts in both, since each has its own fee to divide. The alternative is to
+   count it only where it began, but then a firm that read a book can be treated as not having.
 
 ## Rules that must always hold
 1. Author payments and the publisher's share add up to the fees, to the cent.
 2. Before guarantees are applied, a firm's reading moves only that firm's money.
 3. Funding one guarantee never pushes another work below its own.
 4. A fee goes only to works that the firm read under that subscription, in proportion to its uses.
-   Only an unused subscription follows the fallback rule.
+   Only an unused subscription follows the fallback rule, and one view in the period makes it used.
 5. No work gives up more than the guarantees need, and no author is ever asked to pay.
 6. Viewing a work again and again in one sitting counts as one use.
 
 ## Other rules
-- A sitting belongs to the period in which it began. Include the views from just before the period,
-  or a sitting that spans two periods is counted in both.
+- Only views in the period count. A sitting that spans two periods is one use in each.
 - A subscription covers the whole period. Each of a firm's subscriptions is divided by itself, and a
   use counts under every one whose collection has the work.
 - Reading that no subscription covers, even by an unknown firm or of an unknown work, earns nothing.

@@ -78,10 +78,12 @@ call that returns. Reading the files and printing the statements are only tested
 
 **Uses and fees**
 
-- A firm's uses of a work are exactly the sittings that its readers began in the period, from the
-  first day's first microsecond to the last day's last. A sitting begins at a moment with a view,
-  if that reader has no view of the work in the window before it. So a reader who never pauses makes
-  one use at most, and there are never more uses than views in the period.
+- A firm's uses of a work are exactly its readers' sittings in the period, from the first day's
+  first microsecond to the last day's last. A sitting begins at a moment with a view, unless that
+  reader has a view of the work that's both in the period and in the window before it. So a reader
+  who never pauses makes one use at most, and there are never more uses than views in the period.
+- Each reader who viewed a work in the period makes at least one use. If the work is in the firm's
+  collection, it takes part in dividing the fee, and the subscription isn't treated as unused.
 - If a firm has uses in a collection, the whole fee goes to those works, in proportion to the uses,
   to within a cent each. Otherwise it follows the terms' fallback: the publisher keeps it all, or
   it's spread evenly over the whole collection, to within a cent each. No fee goes to a work outside
@@ -111,9 +113,9 @@ call that returns. Reading the files and printing the statements are only tested
   has the pool's uses and the report of reading that wasn't counted. The model checks every amount
   too. Its generated input varies the works, authors, parts, percentages, collections, window and
   period, and has views on and beside both ends of the period.
-- On generated input: that the order of the terms and views changes nothing, that the command's JSON
-  is the library's settlement, that the statements print each amount in its place, and that an
-  author's statement names no firm.
+- On generated input: that the order of the terms and views changes nothing, that views outside the
+  period change no payment, that the command's JSON is the library's settlement, that the statements
+  print each amount in its place, and that an author's statement names no firm.
 - By examples: refusing malformed files, the wording of refusals, the statements' layout, what
   demo/library.stet prints, and that another project can add the library and build on it.
 - That `settle` always returns. It's tested with the largest amounts that the terms allow, and with

@@ -124,6 +124,12 @@ fn usage_within(contents: Set<Text>, firm: FirmReading, catalog: Catalog) -> Lis
     }
   }
 
+  claim every work, views in firm.works {
+    if contents.has(work) and views.readers_in(catalog.period) > 0 {
+      result.any(used => used.work == work)
+    }
+  }
+
   var usage = List<Usage>()
   for work, views in firm.works {
     // A Map has each key once, so no work can come up again.
@@ -139,6 +145,7 @@ fn usage_within(contents: Set<Text>, firm: FirmReading, catalog: Catalog) -> Lis
 
 fn uses_in(views: WorkReading, catalog: Catalog) -> Int {
   claim result == sittings_in(views, catalog)
+  claim result >= views.readers_in(catalog.period)
 
   views.count_uses(catalog.period, catalog.repeat_window)
 }

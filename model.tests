@@ -18,12 +18,11 @@ fn is_in_period(terms: Terms, seen: View) -> Bool {
 
 fn model_uses(terms: Terms, views: [View], firm: Str, work: Str) -> Int {
   window = Duration.from_seconds(60 * terms.repeat_window_minutes)
-  own = Set.of(views.filter(seen => seen.firm == firm and seen.work == work))
+  own = Set.of(
+    views.filter(seen => seen.firm == firm and seen.work == work and is_in_period(terms, seen))
+  )
   own.count(seen => {
-    is_in_period(terms, seen)
-      and not own.any(
-        other => other.reader == seen.reader and seen.at - window <= other.at < seen.at
-      )
+    not own.any(other => other.reader == seen.reader and seen.at - window <= other.at < seen.at)
   })
 }
 

@@ -66,17 +66,18 @@ pub fn ReadingLog.count_views(self, is_wanted: fn(Moment) -> Bool) -> Int {
   views
 }
 
-// Whether there's a view at this microsecond, and none in the window before it.
-pub spec fn begins_sitting(times: [Moment], micros: Int, window: Duration) -> Bool {
+// Whether there's a view at this microsecond, and the period has none in the window before it.
+pub spec fn begins_sitting(times: [Moment], micros: Int, period: Period, window: Duration) -> Bool {
+  earliest = max(micros - window.micros(), period.start_micros())
   times.any(time => time.micros() == micros)
-    and not times.any(time => micros - window.micros() <= time.micros() < micros)
+    and not times.any(time => earliest <= time.micros() < micros)
 }
 
 // How many of the period's microseconds begin a sitting. This goes by the clock and not by the
 // list, so neither the order of the views nor a view that's listed twice can matter.
 pub spec fn sittings_begun(times: [Moment], period: Period, window: Duration) -> Int {
   range_list(period.start_micros(), period.end_micros())
-    .count(micros => begins_sitting(times, micros, window))
+    .count(micros => begins_sitting(times, micros, period, window))
 }
 
 pub spec fn WorkReading.sittings(self, period: Period, window: Duration) -> Int {
@@ -123,7 +124,8 @@ pub fn WorkReading.count_uses(self, period: Period, window: Duration) -> Int {
 }
 
 // Counts one reader's sittings with one work. A sitting lasts until a gap that's longer than the
-// window. It belongs to the period in which it began, so that two periods never both pay for it.
+// window. Views before the period are passed over: each period has its own fee to divide, so one
+// that opens in the middle of a sitting counts the rest of it.
 fn count_sittings(sorted_times: [Moment], period: Period, window: Duration) -> Int {
   proved require sorted_times.is_sorted()
 
@@ -137,7 +139,7 @@ fn count_sittings(sorted_times: [Moment], period: Period, window: Duration) -> I
     result <= 1
   }
 
-  claim if sorted_times.first() is some(first) and period.includes(first) { result >= 1 }
+  claim if sorted_times.any(time => period.includes(time)) { result >= 1 }
 
   var sittings = 0
   for i, time in sorted_times {
@@ -147,7 +149,8 @@ fn count_sittings(sorted_times: [Moment], period: Period, window: Duration) -> I
 
     proof one_more_view(sorted_times, i, period, window)
 
-    is_repeat = i > 0 and time - sorted_times[i - 1] <= window
+    is_repeat =
+      i > 0 and period.includes(sorted_times[i - 1]) and time - sorted_times[i - 1] <= window
     if not is_repeat and period.includes(time) { sittings += 1 }
   }
 

@@ -28,8 +28,9 @@ test "readers, works and firms are counted separately" {
   expect big_firms_uses_of_tax([view("Big", "tax", 0), between, view("Big", "tax", 40)]) == 2
 }
 
-test "a sitting belongs to the period in which it began" {
-  expect uses_at([-1, 10]) == 0
+test "a sitting counts once in each period that has a view of it" {
+  expect uses_at([-1]) == 0
+  expect uses_at([-1, 10, 20]) == 1
   expect uses_at([-31, 0]) == 1
   expect uses_at([minutes_in_quarter - 1, minutes_in_quarter + 5]) == 1
   expect uses_at([minutes_in_quarter, 4_000_000_000]) == 0
@@ -42,9 +43,12 @@ test "views are counted before they collapse" {
 
 type Minute = Int where -60 <= it <= 200
 
-test "a use is a moment with no view shortly before it" (minutes: List<Minute>, window: u8) {
+test "a use is a moment with no view shortly before it in the period" (
+  minutes: List<Minute>,
+  window: u8,
+) {
   starts = Set.of(minutes).count(minute => {
-    minute >= 0 and not minutes.any(other => minute - Int(window) <= other < minute)
+    minute >= 0 and not minutes.any(other => max(minute - Int(window), 0) <= other < minute)
   })
 
   expect uses_at(minutes.map(minute => Int(minute)), 1m * window) == starts

@@ -9,8 +9,8 @@ proof fn order_is_ignored(a: [Moment], b: [Moment], period: Period, window: Dura
 
   count_same(
     range_list(period.start_micros(), period.end_micros()),
-    micros => begins_sitting(a, micros, window),
-    micros => begins_sitting(b, micros, window),
+    micros => begins_sitting(a, micros, period, window),
+    micros => begins_sitting(b, micros, period, window),
   )
 }
 
@@ -19,7 +19,9 @@ proof fn one_more_view(times: [Moment], at: Int, period: Period, window: Duratio
   require 0 <= at < times.size, times.is_sorted()
 
   spec now = times[at].micros()
-  spec is_new = at == 0 or now - times[at - 1].micros() > window.micros()
+  spec is_new = at == 0
+    or times[at - 1].micros() < period.start_micros()
+    or now - times[at - 1].micros() > window.micros()
 
   claim if window >= 0s {
     sittings_begun(times[..at + 1], period, window)
@@ -34,15 +36,17 @@ proof fn one_more_view(times: [Moment], at: Int, period: Period, window: Duratio
 
   // No earlier microsecond looks ahead to the new view, and no later one has a view.
   prove every micros in clock {
-    micros == now or begins_sitting(after, micros, window) == begins_sitting(before, micros, window)
+    micros == now
+      or begins_sitting(after, micros, period, window)
+        == begins_sitting(before, micros, period, window)
   }
 
   if period.start_micros() <= now < period.end_micros() {
     count_differs_at(
       clock,
       now - period.start_micros(),
-      micros => begins_sitting(after, micros, window),
-      micros => begins_sitting(before, micros, window),
+      micros => begins_sitting(after, micros, period, window),
+      micros => begins_sitting(before, micros, period, window),
     )
   }
 }
