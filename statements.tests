@@ -1,6 +1,6 @@
 // Reads the amounts back out of the statements, to see that each is printed in its own place.
 import ./catalog { Catalog }
-import ./samples { log_of }
+import ./samples { log_of, small_terms, view }
 import ./scenes { crowded_scene }
 import ./royalties { settle }
 
@@ -102,4 +102,11 @@ test "a firm's statement shows each of its fees, and no other firm's" (seed: u64
         == allocation.shares.map(share => row(share.work, [Money(share.uses), share.amount]))
     }
   }
+}
+
+test "one huge name in the sessions doesn't swell the other lines of the summary" {
+  trials = List.filled_by(100, i => view("trial {i}", "tax"))
+  damaged = view("Big", "x".repeat(50_000))
+  text = summary(settle(Catalog.new(small_terms()), log_of(trials + [damaged])))
+  expect text.size < 60_000
 }
