@@ -1,8 +1,10 @@
 // Reads the amounts back out of the statements, to see that each is printed in its own place.
 import ./catalog { Catalog }
-import ./samples { log_of, small_terms, view }
-import ./scenes { crowded_scene }
+import ./reading { View }
 import ./royalties { settle }
+import ./samples { log_of, small_terms, subscription, view }
+import ./scenes { crowded_scene }
+import ./terms { Author, Collection, Work }
 
 fn settled(seed: u64) -> Settlement {
   scene = crowded_scene(seed)
@@ -109,4 +111,51 @@ test "one huge name in the sessions doesn't swell the other lines of the summary
   damaged = view("Big", "x".repeat(50_000))
   text = summary(settle(Catalog.new(small_terms()), log_of(trials + [damaged])))
   expect text.size < 60_000
+}
+
+type Role = work | author | collection | firm | unknown_firm | unknown_work
+type LongSize = Int where 1000 <= it <= 5000
+
+// Every kind of statement, for terms and views in which one name is `name`.
+fn statements_naming(role: Role, name: Text) -> Text {
+  var terms = small_terms()
+  var views: List<View> = [view("Trial", "tax"), view("Big", "txa")]
+  match role {
+    :work => {
+      terms.works.push(Work { ..terms.works[0], id: name })
+      terms.collections[0].works.push(name)
+    }
+    :author => terms.works[0].authors.push(Author { name })
+    :collection => {
+      terms.collections.push(Collection { id: name, works: ["tax"] })
+      terms.subscriptions.push(subscription("Big", name, 5))
+    }
+    :firm => terms.subscriptions.push(subscription(name, "all", 5))
+    :unknown_firm => views.push(view(name, "tax"))
+    :unknown_work => views.push(view("Big", name))
+  }
+
+  settlement = settle(Catalog.new(terms), log_of(views))
+  var text = summary(settlement)
+  for author, _ in settlement.payout.authors {
+    text.add(for_author(settlement, author) else panic("every author has a statement"))
+  }
+
+  for sold in terms.subscriptions {
+    text.add(for_firm(settlement, sold.firm) else panic("every subscriber has a statement"))
+  }
+
+  text
+}
+
+test "a long name is printed whole, and lengthens only its own lines" (size: LongSize) {
+  role = each(Role.all)
+  name = "zz".repeat(size)
+  long = statements_naming(role, name)
+  expect long.contains(name)
+  expect long.lines().all(line => line.replace(name, "").size < 100)
+
+  // Only the spacing differs from the statements for a short name.
+  expect long.replace(name, "zz").lines().map(line => line.words().list().join(" "))
+    == statements_naming(role, "zz").lines().map(line => line.words().list().join(" "))
 }
