@@ -39,4 +39,5 @@
   once.
 - Amounts are in one currency, in whole cents, and can't be negative. The fees and minimums together
   have to fit in a signed 64-bit count of cents.
+- In a statement's tables, a label of over 200 bytes is printed whole, but its row isn't lined up.
 - One malformed session row, or a file with no header, stops the run with no statement.

@@ -146,10 +146,28 @@ fn signed(amount: Money) -> Text {
   if amount > 0 { "+{plain(amount)}" } else { plain(amount) }
 }
 
+// A longer label isn't lined up with the rest, or one damaged name would pad every row to its size.
+const longest_aligned_label = 200
+
+fn is_aligned(row: [Text]) -> Bool { row[0].size <= longest_aligned_label }
+
 // A table with labels in its first column, and numbers in the others.
 fn columns(header: List<Text>, take rows: List<List<Text>>) -> Text {
   var alignments = List.filled(header.size, unicode.Align.right)
   alignments[0] = :left
   rows.insert(0, header)
-  unicode.format_table(rows, alignments)
+  aligned = unicode.format_table(rows.filter(row => is_aligned(row)), alignments)
+  aligned_lines = aligned.lines()
+
+  var text = "", next = 0
+  for row in rows {
+    if is_aligned(row) {
+      text.add("{aligned_lines[next]}\n")
+      next += 1
+    } else {
+      text.add(unicode.format_table([row], alignments))
+    }
+  }
+
+  text
 }

@@ -159,3 +159,8 @@ test "a long name is printed whole, and lengthens only its own lines" (size: Lon
   expect long.replace(name, "zz").lines().map(line => line.words().list().join(" "))
     == statements_naming(role, "zz").lines().map(line => line.words().list().join(" "))
 }
+
+test "a line break in a name doesn't shift the rows of its table" {
+  expect columns(["Work", "Uses"], [["a\r\nb", "1"], ["c", "2"]])
+    == "Work  Uses\na\u{FFFD}\u{FFFD}b     1\nc        2\n"
+}
