@@ -45,3 +45,17 @@ check(
     [("Big", f"c{n}") for n in MANY],
     [f"Big,ann,w{n}" for n in MANY],
 )
+check(
+    "many firms each read one work of a large collection",
+    [work(n) for n in MANY],
+    {"all": [f"w{n}" for n in MANY]},
+    [(f"f{n}", "all") for n in MANY],
+    [f"f{n},ann,w{n}" for n in MANY],
+)
+check(
+    "one work has many authors, and many readers at one firm",
+    [work(0, [f"a{n}" for n in MANY])],
+    {"all": ["w0"]},
+    [("Big", "all")],
+    [f"Big,r{n},w0" for n in MANY],
+)
