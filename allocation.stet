@@ -131,12 +131,24 @@ fn usage_within(contents: Set<Text>, firm: FirmReading, catalog: Catalog) -> Lis
   }
 
   var usage = List<Usage>()
-  for work, views in firm.works {
-    // A Map has each key once, so no work can come up again.
-    invariant usage.all_distinct(used => used.work) and usage.all(used => not _rest.has(used.work))
+  viewed = firm.works_among(contents).keys()
+  prove every work, _ in firm.works {
+    if contents.has(work) { viewed.any(id => id == work) }
+  }
 
-    if not contents.has(work) { continue }
-    count = uses_in(views, catalog)
+  for at, work in viewed {
+    // A Set has each item once, so no work can come up again.
+    invariant usage.all_distinct(used => used.work)
+      and usage.all(used => not viewed[at..].has(used.work))
+
+    invariant every id, views in firm.works {
+      if viewed[..at].any(earlier => earlier == id)
+          and (sittings_in(views, catalog) > 0 or views.readers_in(catalog.period) > 0) {
+        usage.any(used => used.work == id)
+      }
+    }
+
+    count = uses_in(firm.works[work], catalog)
     if count > 0 { usage.push(Usage { work, uses: count }) }
   }
 

@@ -66,6 +66,27 @@ pub fn ReadingLog.count_views(self, is_wanted: fn(Moment) -> Bool) -> Int {
   views
 }
 
+// The works among `contents` that the firm has a view of. Either side may be far larger than the
+// other, so this goes through the smaller.
+pub fn FirmReading.works_among(self, contents: Set<Text>) -> Set<Text> {
+  claim every work: Text {
+    result.has(work) == (contents.has(work) and @works.has(work))
+  }
+
+  var found = Set<Text>()
+  if contents.size < @works.size {
+    for work in contents {
+      if @works.has(work) { found.add(work) }
+    }
+  } else {
+    for work, _ in @works {
+      if contents.has(work) { found.add(work) }
+    }
+  }
+
+  found
+}
+
 // Whether there's a view at this microsecond, and the period has none in the window before it.
 pub spec fn begins_sitting(times: [Moment], micros: Int, period: Period, window: Duration) -> Bool {
   earliest = max(micros - window.micros(), period.start_micros())

@@ -21,11 +21,16 @@ pub fn Tally.of(catalog: Catalog, log: ReadingLog) -> Tally {
   for work in catalog.works { uses_by_work[work.id] = 0 }
 
   for firm, reading in log.firms {
+    var covered = Set<Text>()
+    if subscriptions_by_firm.get(firm) is some(subscriptions) {
+      for each in subscriptions {
+        covered.add_all(reading.works_among(catalog.contents(each.collection)))
+      }
+    }
+
     for work, views in reading.works {
       count = views.count_uses(catalog.period, catalog.repeat_window)
-      is_covered = subscriptions_by_firm.get(firm) is some(subscriptions)
-        and subscriptions.any(each => catalog.contents(each.collection).has(work))
-      if is_covered {
+      if covered.has(work) {
         uses_by_work[work] += count
       } else if count > 0 {
         unsubscribed.push(Unsubscribed { firm, work, uses: count })
