@@ -3,7 +3,8 @@
 ## Open questions for the owner
 1. **Who pays when the other works can't fund all the guarantees?** SPEC.md doesn't say. A
    guarantee is the publisher's promise, so the rest comes from the publisher's share, which can
-   go below zero. The statement shows that amount on its own line.
+   go below zero. The statement shows that amount on its own line. The publisher pays last, so one
+   large guarantee can take the whole royalty of every work that has no minimum.
 2. **Does a guarantee belong to a work or to an author?** SPEC.md speaks of both. Here it belongs
    to a work's contract: it's the least that the work's authors get together for the period. It
    isn't an advance, so nothing is recouped later.
@@ -14,6 +15,10 @@
    work, at most 30 minutes after their last. The terms can set another window. A sitting that
    spans two periods counts in both, since each has its own fee to divide. The alternative is to
    count it only where it began, but then a firm that read a book can be treated as not having.
+5. **Should odd cents take turns?** Each fee is rounded by itself, and a tie goes to the work whose
+   id sorts first, so unused fees favor the same works every time. If 5,000 idle firms each pay
+   1,020.00 for 5,000 works, the first 2,000 works bring in 1,050.00 each and the rest 1,000.00.
+   The alternative is to start each firm's odd cents at a different work, which is harder to check.
 
 ## Rules that must always hold
 1. Author payments and the publisher's share add up to the fees, to the cent.
@@ -40,4 +45,8 @@
 - Amounts are in one currency, in whole cents, and can't be negative. The fees and minimums together
   have to fit in a signed 64-bit count of cents.
 - In a statement's tables, a label of over 200 bytes is printed whole, but its row isn't lined up.
-- One malformed session row, or a file with no header, stops the run with no statement.
+- One malformed session row, or a file with no header, stops the run with no statement. So do a
+  repeated column name and text that isn't UTF-8, even in a column that's otherwise ignored.
+- A quoted cell may span lines, so the rows between two stray quotes can be read as one cell.
+- A leap second, 23:59:60 UTC on 30 June or 31 December, is read as the next day's first second. On
+  any other day it's a malformed row.

@@ -31,7 +31,8 @@ The first prints [demo/summary.txt](demo/summary.txt), which includes:
     tenancy    3,750.00    468.75     0.00      -59.40    409.35     280.41     +128.94
 
 It exits with 1 if it refuses the input, and with 2 for a wrong option or a file that can't be read.
-Ten million views, over 5,000 firms and 5,000 works, took about 17 seconds and 1.2 GB.
+Ten million views, over 5,000 firms and 5,000 works, took about 17 seconds and 1.2 GB. An unused fee
+that's spread evenly keeps a share for each work, so 5,000 of those over 5,000 works take 1.4 GB.
 
 **The terms** are JSON, as in [demo/terms.json](demo/terms.json):
 
@@ -113,13 +114,14 @@ call that returns. Reading the files and printing the statements are only tested
   has the pool's uses and the report of reading that wasn't counted. The model checks every amount
   too. Its generated input varies the works, authors, parts, percentages, collections, window and
   period, and has views on and beside both ends of the period.
-- On generated input: that the order of the terms and views changes nothing, that views outside the
-  period change no payment, that the command's JSON is the library's settlement, that the statements
-  print each amount in its place, and that an author's statement names no firm.
+- On generated input: that the order of the works, collections, subscriptions and views changes
+  nothing, that views outside the period change no payment, that the command's JSON is the library's
+  settlement, that the statements print each amount in its place, that a long name lengthens only
+  its own lines, and that an author's statement names no firm.
 - By examples: refusing malformed files, the wording of refusals, the statements' layout, what
   demo/library.stet prints, and that another project can add the library and build on it.
 - That `settle` always returns. It's tested with the largest amounts that the terms allow, and with
-  a large publisher's quarter.
+  a large publisher's quarter. Lopsided input, such as one firm with 60,000 subscriptions, is timed.
 
 ## What's checked at run time
 

@@ -5,8 +5,8 @@ pub module
 import ./money { Money }
 import ./terms { Collection, Fallback, Period, Subscription, Terms, Work }
 
-// Everything is kept sorted by name, so that the order of the terms never decides who gets an odd
-// cent.
+// Works, contents and subscriptions are kept sorted by name, so that their order in the terms never
+// decides who gets an odd cent. A work's authors stay in the contract's order.
 pub type Catalog {
   pub readonly period: Period,
   pub readonly repeat_window: Duration,

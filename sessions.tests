@@ -18,6 +18,12 @@ test "columns are found by name, and times may have an offset" {
   expect read_log(text) == log_of([view("Big, LLP", "tax", 5)])
 }
 
+test "a leap second is read as the next second, on a day that can have one" {
+  expect read_log("{header}Big,ann,tax,2025-12-31T23:59:60Z\n") == log_of([view("Big", "tax", 0)])
+  expect refusal("{header}Big,ann,tax,2026-01-05T23:59:60Z\n")
+    == "line 2: at: must be a date and time, such as 2026-01-02T03:04:05Z"
+}
+
 test "a header alone is an empty log, but an empty file is refused" {
   expect read_log(header) == ReadingLog.new()
   expect refusal("") == `the header has no column "firm"`
